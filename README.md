@@ -1,0 +1,3 @@
+# Pinned Release Boot Server
+
+A TFTP firmware server, as SPEC.md describes.

@@ -1,0 +1,52 @@
+// TFTP's packets, as RFC 1350 lays them out.
+
+// RFC 2347 keeps a request to 512 bytes, but some clients pad what they send.
+pub const max_incoming_size = 1500
+
+// Every packet begins with one of these numbers.
+table Opcode    | number: u16 {
+  read_request  | 1
+  write_request | 2
+  error         | 5
+}
+
+// Why a request or a transfer is turned down. The codes are the protocol's.
+pub table Refusal | code: u16 | message: Str {
+  not_found       | 1         | "file not found"
+  upload          | 2         | "uploads are not supported"
+  malformed       | 4         | "malformed request"
+  not_binary      | 4         | "only octet mode is supported"
+}
+
+pub data ReadRequest { file_name: Text }
+
+// Only a request is answered at the server's port. Two servers that answered each other's errors
+// would never stop.
+pub fn is_request(packet: [u8]) -> Bool {
+  opcode = packet.be16(0)
+  opcode == Opcode.read_request.number or opcode == Opcode.write_request.number
+}
+
+// After its opcode, a request has a file's name and a mode, and each ends with a zero byte.
+pub fn parse_request(packet: [u8]) -> ReadRequest fails Refusal {
+  if packet.be16(0) == Opcode.write_request.number { fail :upload }
+  if packet.be16(0) != Opcode.read_request.number { fail :malformed }
+  fields = terminated_fields(packet[2..])
+  [name, mode, ..] = fields[..] else fail :malformed
+  if not mode.equals_no_case_ascii("octet") { fail :not_binary }
+  ReadRequest { file_name: name.utf8() else fail :malformed }
+}
+
+// Leaves out whatever follows the last zero byte.
+fn terminated_fields(bytes: [u8]) -> List<[u8]> {
+  end = bytes.find_last(0) else return []
+  bytes[..end].split(0).list()
+}
+
+pub fn error(refusal: Refusal) -> List<u8> {
+  var packet = List<u8>()
+  packet.put_be16(Opcode.error.number)
+  packet.put_be16(refusal.code)
+  packet.extend("{refusal.message}\0")
+  packet
+}
