@@ -4,6 +4,7 @@ import io
 import net
 import serving
 import tasks
+import ./releases
 import ./server
 
 data ServeOptions {
@@ -11,9 +12,14 @@ data ServeOptions {
   port: net.Port = 69,  // the port to listen at
 }
 
+data PromoteOptions {
+  root: cli.File,  // the folder that holds the releases
+}
+
 // A TFTP server for firmware.
 type Command =
-  | serve(ServeOptions)  // answer devices until stopped
+  | serve(ServeOptions)                     // answer devices until stopped
+  | promote(release: Text, PromoteOptions)  // make a staged release the current one
 
 Command is cli.Cli
 
@@ -21,6 +27,7 @@ fn main() -> u8 {
   command = cli.read<Command>("bootserver") catch e { return cli.report(e) }
   match command {
     :serve(options) => serve(options.host, options.port)
+    :promote(release, options) => promote(options.root.path(), release)
   }
 }
 
@@ -37,4 +44,10 @@ fn serve(host: Host, port: net.Port) -> u8 {
     () => { _ = Signal.wait_for_term() },
   )
   if was_told_to_stop { 0 } else { io.report(1, "bootserver: the socket failed") }
+}
+
+fn promote(root: Path, release: Str) -> u8 {
+  releases.promote(root, release) catch e { return io.report(1, "bootserver: {e}") }
+  Console.line("promoted {release}")
+  0
 }

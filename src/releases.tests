@@ -1,0 +1,55 @@
+// These tests run the promote command on a simulated disk.
+import file_details
+import server/scenarios { CommandResult, check_all_or_nothing, main_host, power_loss, read_file }
+import server/scenarios { run_command }
+import ./main
+
+with scenarios
+
+fn with_releases(scene: fn()) {
+  files: List<(Str, [u8])> = [
+    ("boot/current", "v1\n"),
+    ("boot/v1/fw", "one"),
+    ("boot/v2/fw", "two"),
+    ("boot/v2/board/fw", "two"),
+  ]
+  scenarios.run(main.main, autostart: false, files: files, scene)
+}
+
+test "a promotion names the release in the pointer file" {
+  with_releases(() => {
+    expect run_command("promote v2 --root boot") == CommandResult { stdout: "promoted v2\n" }
+    expect read_file("boot/current") == "v2\n"
+  })
+}
+
+test "only a folder that is directly in the root can be promoted" {
+  with_releases(() => {
+    main_host().run_function(() => file_details.make_symlink("v2", "boot/link"))
+    for name in ["v3", "current", ".", "..", "v2/board", "../boot/v2", "link"] {
+      expect run_command("promote {name} --root boot") == CommandResult {
+        exit_code: 1,
+        stderr: "bootserver: the root has no folder named {name}\n",
+      }
+
+      expect read_file("boot/current") == "v1\n"
+    }
+  })
+}
+
+test "a promotion is all or nothing, whatever fails" {
+  with_releases(() => check_all_or_nothing("promote v2 --root boot"))
+}
+
+test "a promoted release outlasts a power cut, even if whoever staged it didn't sync it" {
+  with_releases(() => {
+    main_host().run_function(() => {
+      io.make_folders("boot/v3", durable: false)
+      io.save("boot/v3/fw", "three", durable: false)
+    })
+
+    expect run_command("promote v3 --root boot").exit_code == 0
+    power_loss()
+    expect read_file("boot/current") == "v3\n" and read_file("boot/v3/fw") == "three"
+  })
+}
