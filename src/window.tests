@@ -1,0 +1,66 @@
+fn at(elapsed: Duration) -> MonotonicTime { MonotonicTime.distant_past() + 1h + elapsed }
+
+// Takes the next step at this time, and returns the first and last block if it sends any.
+fn Window.send_at(edit self, elapsed: Duration) -> (Int, Int)? {
+  :send(burst) = @next_step(at(elapsed)) else return none
+  @mark_sent(at(elapsed))
+  (burst.first, burst.last)
+}
+
+test "each window follows the acknowledgment of the one before" {
+  var window = Window.new(4, 6)
+  expect window.send_at(0s) == (1, 4)
+  expect window.next_step(at(1ms)) == :wait(999ms)
+  window.acknowledge(4, at(1ms))
+  expect window.send_at(1ms) == (5, 6)
+  window.acknowledge(6, at(2ms))
+  expect window.next_step(at(2ms)) == :finish
+}
+
+test "after a loss, sending resumes just past the last acknowledged block" {
+  var window = Window.new(4, 100)
+  expect window.send_at(0s) == (1, 4)
+  window.acknowledge(2, at(0s))
+  expect window.send_at(20ms) == (3, 6)
+  expect window.send_at(1020ms) == (3, 6)
+}
+
+test "a run of acknowledgments is answered by one burst" {
+  var window = Window.new(8, 100)
+  expect window.send_at(0s) == (1, 8)
+  for number in 1..=5 {
+    window.acknowledge(u16(number), at(10ms * number))
+    expect window.send_at(10ms * number + 9ms) is none
+  }
+
+  expect window.send_at(70ms) == (6, 13)
+}
+
+test "a duplicate, stale or premature acknowledgment changes nothing" {
+  var window = Window.new(4, 100)
+  _ = window.send_at(0s)
+  window.acknowledge(4, at(0s))
+  expect window.send_at(0s) == (5, 8)
+
+  before = window
+  for number in [4, 3, 0, 9, 100, 65_535] { window.acknowledge(u16(number), at(500ms)) }
+  expect window == before
+}
+
+test "a silent device is given up on after ten attempts, and progress starts the count again" {
+  var window = Window.new(4, 100)
+  for second in 0..10 { expect window.send_at(1s * second) == (1, 4) }
+  window.acknowledge(4, at(9.5s))
+  for second in 10..20 { expect window.send_at(1s * second) == (5, 8) }
+  expect window.next_step(at(19.5s)) == :wait(500ms)
+  expect window.next_step(at(20s)) == :give_up
+}
+
+test "block numbers go on from 65,535 to 0" {
+  var window = Window { size: 4, last_block: 70_000, acknowledged: 65_533, sent: 65_533 }
+  expect window.send_at(0s) == (65_534, 65_537)
+  window.acknowledge(0, at(0s))
+  expect window.send_at(20ms) == (65_537, 65_540)
+  window.acknowledge(65_535, at(20ms))
+  expect window.send_at(1020ms) == (65_537, 65_540)
+}
