@@ -8,6 +8,7 @@ import ./releases
 import ./server
 
 data ServeOptions {
+  root: cli.File,       // the folder that holds the releases
   host: net.Host,       // the address to listen at
   port: net.Port = 69,  // the port to listen at
 }
@@ -26,19 +27,21 @@ Command is cli.Cli
 fn main() -> u8 {
   command = cli.read<Command>("bootserver") catch e { return cli.report(e) }
   match command {
-    :serve(options) => serve(options.host, options.port)
+    :serve(options) => serve(options.host, options.port, options.root.path())
     :promote(release, options) => promote(options.root.path(), release)
   }
 }
 
-fn serve(host: Host, port: net.Port) -> u8 {
+fn serve(host: Host, port: net.Port, root: Path) -> u8 {
+  // A mistyped root is reported now, and not when the first device boots.
+  _ = io.Folder.open_to_read(root) catch e { return io.report(1, "bootserver: {e}") }
   _serving = serving.begin()
   socket = net.listen_udp(host, port) catch e { return io.report(1, "bootserver: {e}") }
   bound_port = net.LocalPort.of_socket(socket) else panic("an open UDP socket has a port")
   Console.line("listening on port {bound_port}")
   was_told_to_stop = tasks.cancel_when(
     () => {
-      server.serve(socket, host)
+      server.serve(socket, host, root)
       tasks.is_canceled()
     },
     () => { _ = Signal.wait_for_term() },

@@ -1,25 +1,157 @@
 // These tests run the real main on a simulated network, disk and clock. They spell packets out by
 // hand, so that they share no mistake with the server.
-import server/scenarios { checkpoint, send_sigterm, udp_connect_to, write_bytes }
+import file_details
+import server/scenarios {
+  checkpoint, main_host, remove_file, send_sigterm, udp_connect_to, write_bytes, write_file,
+}
 
 with scenarios
 
 const server_port: net.Port = 8090
 
+// Nine full blocks and a short one. Each block's bytes tell its number and its release.
+fn firmware(release: Str) -> List<u8> {
+  var bytes = List<u8>()
+  for number in 1..=10 { bytes.extend(contents_of(release, number)) }
+  bytes
+}
+
+fn contents_of(release: Str, number: Int) -> Text {
+  "{release} block {number}".pad_end(if number == 10 { 100 } else { 512 })
+}
+
+fn block(release: Str, number: Int) -> List<u8> {
+  concat([[0, 3, 0, u8(number)], contents_of(release, number)])
+}
+
+// Starts a server on which v1 is current and v2 is staged.
 fn with_server(scene: fn()) {
-  scenarios.run(main, settings: ["serve", "--host", "127.0.0.1", "--port", "8090"], scene)
+  scenarios.run(
+    main,
+    settings: ["serve", "--root", "boot", "--host", "127.0.0.1", "--port", "8090"],
+    files: [
+      ("boot/current", "v1\n"),
+      ("boot/v1/fw", firmware("v1")),
+      ("boot/v2/fw", firmware("v2")),
+      ("secret", "x"),
+    ],
+    scene,
+  )
 }
 
 fn read_request(name: Str) -> List<u8> { concat([[0, 1], "{name}\0octet\0"]) }
 
-// Sends a packet to the server's port, and returns the first reply, which is empty if none came.
+fn ack(number: Int) -> List<u8> { [0, 4, 0, u8(number)] }
+
+// Sends a packet, and returns the first reply, which is empty if none comes promptly.
+fn send(device: Str, packet: [u8]) -> List<u8> { write_bytes(device, packet, 50ms).bytes() }
+
+fn receive(device: Str, limit: Duration) -> List<u8> { write_bytes(device, [], limit).bytes() }
+
 fn ask(device: Str, packet: [u8]) -> List<u8> {
   udp_connect_to(device, server_port)
-  write_bytes(device, packet, 100ms).bytes()
+  send(device, packet)
+}
+
+// Makes a request, and points the device at the transfer's port. Returns that and the first reply.
+fn begin(device: Str, request: [u8]) -> (net.Port, List<u8>) {
+  udp_connect_to(device, server_port)
+  reply = write_bytes(device, request, 50ms)
+  digits = reply.header("from").cut_last(':').1 else panic("an address has a port")
+  port = net.Port(digits.to_int() else panic("a port is a number"))
+  udp_connect_to(device, port)
+  (port, reply.bytes())
+}
+
+// Acknowledges `acknowledged` and each block after it, and expects the rest of the firmware.
+fn finish(device: Str, release: Str, acknowledged: Int) {
+  for number in acknowledged..10 {
+    expect send(device, ack(number)) == block(release, number + 1)
+  }
+
+  expect send(device, ack(10)).is_empty()
 }
 
 fn error_code(packet: [u8]) -> u16? {
   if packet.be16(0) == 5 { packet.be16(2) } else { none }
+}
+
+test "a file arrives one block at a time" {
+  with_server(() => {
+    since = checkpoint()
+    expect begin("a", read_request(each("fw", "/fw"))).1 == block("v1", 1)
+    finish("a", "v1", 1)
+    expect receive("a", 20s).is_empty()
+    expect since.was_logged("fw of v1: sent")
+  })
+}
+
+test "a file that fills its last block ends with an empty one" {
+  with_server(() => {
+    write_file("boot/v1/board/empty", "")
+    expect begin("a", read_request("board/empty")).1 == [0, 3, 0, 1]
+
+    write_file("boot/v1/full", contents_of("v1", 1))
+    expect begin("b", read_request("full")).1 == block("v1", 1)
+    expect send("b", ack(1)) == [0, 3, 0, 2]
+  })
+}
+
+test "a silent device gets ten attempts and is dropped, while another is served" {
+  with_server(() => {
+    since = checkpoint()
+    expect begin("silent", read_request("fw")).1 == block("v1", 1)
+    expect begin("b", read_request("fw")).1 == block("v1", 1)
+    finish("b", "v1", 1)
+
+    for _ in 1..10 { expect receive("silent", 1s) == block("v1", 1) }
+    expect receive("silent", 20s).is_empty()
+    expect since.was_logged("went silent")
+  })
+}
+
+test "a stranger can neither advance a transfer nor end it" {
+  with_server(() => {
+    udp_connect_to("stranger", begin("a", read_request("fw")).0)
+    expect error_code(send("stranger", ack(1))) == 5
+    expect send("stranger", [0, 5, 0, 0, 0]).is_empty()
+    expect receive("a", 1s) == block("v1", 1)
+    finish("a", "v1", 1)
+  })
+}
+
+test "an error from the device ends its transfer" {
+  with_server(() => {
+    _ = begin("a", read_request("fw"))
+    expect send("a", [0, 5, 0, 3, 0]).is_empty()
+    expect receive("a", 20s).is_empty()
+  })
+}
+
+test "a device can't read outside the current release" {
+  with_server(() => {
+    main_host().run_function(() => file_details.make_symlink("../v2/fw", "boot/v1/link"))
+    for name in ["../v2/fw", "../current", "/../../secret", "./fw", "//fw", "link"] {
+      expect error_code(ask("a", read_request(name))) == 2
+    }
+
+    for name in ["v2/fw", "current", "secret", "fw/x"] {
+      expect error_code(ask("a", read_request(name))) == 1
+    }
+  })
+}
+
+test "nothing is served while the pointer names no release" {
+  with_server(() => {
+    refusal = concat([[0, 5, 0, 0], "no release is available\0"])
+    for pointer in ["", "\n", ".\n", "..\n", "v1/../v2\n", "v3\n"] {
+      write_file("boot/current", pointer)
+      expect ask("a", read_request("fw")) == refusal
+    }
+
+    remove_file("boot/current")
+    expect ask("a", read_request("fw")) == refusal
+  })
 }
 
 test "a request that can't be served is refused with the protocol's code" {
@@ -39,10 +171,11 @@ test "a packet that isn't a request gets no reply" {
   })
 }
 
-test "the server stops cleanly when it's told to" {
+test "the server stops cleanly, without waiting for a transfer" {
   with_server(() => {
+    _ = begin("a", read_request("fw"))
     since = checkpoint()
     send_sigterm()
-    expect since.exit_codes() == [0]
+    expect since.exit_codes() == [0] and checkpoint().at - since.at < 500
   })
 }

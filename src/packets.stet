@@ -7,18 +7,27 @@ pub const max_incoming_size = 1500
 table Opcode    | number: u16 {
   read_request  | 1
   write_request | 2
+  data          | 3
+  ack           | 4
   error         | 5
 }
 
 // Why a request or a transfer is turned down. The codes are the protocol's.
-pub table Refusal | code: u16 | message: Str {
-  not_found       | 1         | "file not found"
-  upload          | 2         | "uploads are not supported"
-  malformed       | 4         | "malformed request"
-  not_binary      | 4         | "only octet mode is supported"
+pub table Refusal  | code: u16 | message: Str {
+  no_release       | 0         | "no release is available"
+  read_failed      | 0         | "the file could not be read"
+  not_found        | 1         | "file not found"
+  forbidden        | 2         | "access violation"
+  upload           | 2         | "uploads are not supported"
+  malformed        | 4         | "malformed request"
+  not_binary       | 4         | "only octet mode is supported"
+  unknown_transfer | 5         | "unknown transfer ID"
 }
 
 pub data ReadRequest { file_name: Text }
+
+// What a device sends during a transfer.
+pub type Response = ack(u16) | error | other
 
 // Only a request is answered at the server's port. Two servers that answered each other's errors
 // would never stop.
@@ -41,6 +50,21 @@ pub fn parse_request(packet: [u8]) -> ReadRequest fails Refusal {
 fn terminated_fields(bytes: [u8]) -> List<[u8]> {
   end = bytes.find_last(0) else return []
   bytes[..end].split(0).list()
+}
+
+pub fn parse_response(packet: [u8]) -> Response {
+  opcode = packet.be16(0)
+  if opcode == Opcode.error.number { return :error }
+  if opcode == Opcode.ack.number and packet.be16(2) is some(number) { return :ack(number) }
+  :other
+}
+
+pub fn data(block: Int, contents: [u8]) -> List<u8> {
+  var packet = List<u8>()
+  packet.put_be16(Opcode.data.number)
+  packet.put_be16(u16.wrap(block))  // Past 32 MiB, the numbers start again at 0.
+  packet.extend(contents)
+  packet
 }
 
 pub fn error(refusal: Refusal) -> List<u8> {

@@ -26,3 +26,9 @@ test "any bytes are either read or refused" (fields: List<u8>) {
 }
 
 expect error(:not_found) == concat([[0, 5, 0, 1], "file not found\0"])
+expect data(258, "ab") == [0, 3, 1, 2, 'a', 'b']
+expect data(65_536, []) == [0, 3, 0, 0]
+expect parse_response([0, 4, 1, 2]) == :ack(258)
+expect parse_response([0, 4, 1]) == :other
+expect parse_response([0, 3, 0, 1]) == :other
+expect parse_response([0, 5, 0, 0, 0]) == :error

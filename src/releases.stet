@@ -1,6 +1,7 @@
 // The releases on disk. The root folder has a folder for each release, and a file that names the
 // current one.
 import io
+import ./image { Image }
 
 const pointer_file = "current"
 
@@ -8,6 +9,13 @@ pub data NoSuchRelease { name: Text }
 
 NoSuchRelease is Shown {
   fn text(self) -> LogLine { "the root has no folder named {@name}" }
+}
+
+// The pointer or the release that it names couldn't be read, so no file can be served.
+pub data NoCurrentRelease { cause: io.Error }
+
+NoCurrentRelease is Shown {
+  fn text(self) -> LogLine { "no release is available: {@cause}" }
 }
 
 // A release is directly inside the root, and its name fits on a line.
@@ -25,4 +33,20 @@ pub fn promote(root: Path, name: Str) {
   folder.sync_tree(name)
   folder.sync()
   folder.save(pointer_file, "{name}\n")
+}
+
+// Opens a file of the current release. Its name can't lead out of the release, even by a link.
+pub fn open_current(root: Path, file_name: Str) -> Image {
+  (name, folder) = current_release(root) catch cause { fail NoCurrentRelease { cause } }
+
+  // Many devices begin a name with a slash, by which they mean the top of what's served.
+  Image.new(name, folder.open(file_name.trim_prefix("/")))
+}
+
+fn current_release(root: Path) -> (Text, io.Folder) {
+  folder = io.Folder.open_to_read(root)
+  name: Text = folder.read_text(pointer_file).trim_suffix("\n")
+  if not is_release_name(name) { fail folder.error(pointer_file, :invalid) }
+  release = folder.subfolder(name)
+  (name, release)
 }

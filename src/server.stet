@@ -1,16 +1,20 @@
 // Takes requests at the server's port, and answers each in a task and from a socket of its own.
+import io
 import net
+import system
 import tasks
 import ./packets { Refusal }
+import ./releases { NoCurrentRelease }
+import ./transfer { Link }
 
 data Request { device: net.Peer, packet: List<u8> }
 
 // Returns when it's canceled, or if the socket fails.
-pub fn serve(socket: net.Socket, host: Host) {
+pub fn serve(socket: net.Socket, host: Host, root: Path) {
   tasks.workers<Request>(
     limits: tasks.request_limits,
     () => next_request(socket),
-    request => answer(request, host),
+    request => answer(request, host, root),
   )
 }
 
@@ -23,16 +27,40 @@ fn next_request(socket: net.Socket) -> tasks.Next<Request> {
   }
 }
 
-fn answer(request: Request, host: Host) {
+fn answer(request: Request, host: Host, root: Path) {
+  device = request.device.endpoint() else panic("a UDP sender has an address")
   socket = net.listen_udp(host, 0) catch e {
-    // The device will ask again.
-    return Log.line("no socket for a transfer: {e}")
+    return Log.line("{device}: no socket to answer from: {e}")  // The device will ask again.
   }
 
-  _ = packets.parse_request(request.packet) catch refusal {
-    _ = Udp.reply(socket, request.device, packets.error(refusal))
-    return
+  link = Link { socket, device: request.device }
+  wanted = packets.parse_request(request.packet) catch refusal {
+    link.refuse(refusal)
+    return Log.line("{device}: {refusal.message}")
   }
 
-  _ = Udp.reply(socket, request.device, packets.error(:not_found))
+  subject: LogLine = "{device}: {wanted.file_name}"
+  image = releases.open_current(root, wanted.file_name) catch e {
+    link.refuse(match e {
+      NoCurrentRelease(_) => :no_release
+      io.Error(error) => refusal_for(error.reason)
+    })
+
+    return Log.line("{subject}: {e}")
+  }
+
+  outcome = transfer.run(link, image) catch e {
+    link.refuse(:read_failed)
+    return Log.line("{subject} of {image.release}: {e}")
+  }
+
+  Log.line("{subject} of {image.release}: {outcome.description}")
+}
+
+// What a device is told when its file can't be opened. A boot loader takes "not found" as a reason
+// to try its next choice, so a failing disk must not be reported that way.
+table refusal_for(reason: system.FsError) -> Refusal {
+  :missing or :not_folder or :is_folder or :not_file => :not_found
+  :invalid or :link or :denied => :forbidden
+  else                         => :read_failed
 }

@@ -1,0 +1,72 @@
+// Sends one image to one device, as the window directs.
+import net
+import tasks
+import ./image { Image }
+import ./packets { Refusal }
+import ./window { Burst, Window }
+
+// A transfer's own socket, and the device at the other end.
+pub data Link { socket: net.Socket, device: net.Peer }
+
+pub table Outcome | description: Literal {
+  finished        | "sent"
+  device_silent   | "dropped, since the device went silent"
+  device_aborted  | "aborted by the device"
+  interrupted     | "interrupted"
+}
+
+type Event = ack(u16) | ended(Outcome) | nothing
+
+// Fails if the image can't be read.
+pub fn run(link: Link, image: Image) -> Outcome {
+  var window = Window.new(1, image.last_block())
+  while not tasks.is_canceled() {
+    match window.next_step(Clock.monotonic()) {
+      :send(burst) => {
+        link.send_burst(image, burst)
+        window.mark_sent(Clock.monotonic())
+      }
+      :wait(limit) => match link.next_event(limit) {
+        :ack(number) => window.acknowledge(number, Clock.monotonic())
+        :ended(outcome) => return outcome
+        :nothing => {}
+      }
+      :finish => return :finished
+      :give_up => return :device_silent
+    }
+  }
+
+  :interrupted
+}
+
+// A packet that can't be sent is treated like one that the network lost.
+fn Link.send(self, packet: [u8]) { _ = Udp.reply(@socket, @device, packet) }
+
+pub fn Link.refuse(self, refusal: Refusal) { @send(packets.error(refusal)) }
+
+fn Link.send_burst(self, image: Image, burst: Burst) {
+  for i, contents in image.read_blocks(burst.first, burst.last) {
+    @send(packets.data(burst.first + i, contents))
+  }
+}
+
+fn Link.next_event(self, limit: Duration) -> Event {
+  var packet = List<u8>()
+  received =
+    tasks.limit_waits(limit, () => Udp.receive(@socket, edit packet, packets.max_incoming_size))
+  sender = match received {
+    :ok(_, peer) => peer
+    :timed_out | :canceled | :refused => return :nothing
+    :closed | :malformed => return :ended(:interrupted)
+  }
+
+  match packets.parse_response(packet) {
+    :ack(number) if sender == @device => :ack(number)
+    :error if sender == @device => :ended(:device_aborted)
+    :ack(_) => {
+      _ = Udp.reply(@socket, sender, packets.error(:unknown_transfer))
+      :nothing
+    }
+    :error | :other => :nothing
+  }
+}
