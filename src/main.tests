@@ -72,6 +72,31 @@ fn finish(device: Str, release: Str, acknowledged: Int) {
   expect send(device, ack(10)).is_empty()
 }
 
+fn window_request(size: Int) -> List<u8> { concat([read_request("fw"), "windowsize\0{size}\0"]) }
+
+fn option_ack(size: Int) -> List<u8> { concat([[0, 6], "windowsize\0{size}\0"]) }
+
+// Sends a packet, unless it's empty. Returns the next burst, if that begins within the limit.
+fn burst_after(device: Str, packet: [u8], limit: Duration = 50ms) -> List<List<u8>> {
+  var burst = List<List<u8>>(), next = write_bytes(device, packet, limit).bytes()
+  while not next.is_empty() {
+    burst.push(next)
+    next = receive(device, 1ms)
+  }
+
+  burst
+}
+
+fn blocks(release: Str, first: Int, last: Int) -> List<List<u8>> {
+  List.filled_by(last - first + 1, i => block(release, first + i))
+}
+
+// Negotiates a window of four blocks, and receives the first four.
+fn begin_window(device: Str, release: Str) {
+  expect begin(device, window_request(4)).1 == option_ack(4)
+  expect burst_after(device, ack(0)) == blocks(release, 1, 4)
+}
+
 fn error_code(packet: [u8]) -> u16? {
   if packet.be16(0) == 5 { packet.be16(2) } else { none }
 }
@@ -94,6 +119,59 @@ test "a file that fills its last block ends with an empty one" {
     write_file("boot/v1/full", contents_of("v1", 1))
     expect begin("b", read_request("full")).1 == block("v1", 1)
     expect send("b", ack(1)) == [0, 3, 0, 2]
+  })
+}
+
+test "a file arrives a window at a time" {
+  with_server(() => {
+    begin_window("a", "v1")
+    expect burst_after("a", ack(4)) == blocks("v1", 5, 8)
+    expect burst_after("a", ack(8)) == blocks("v1", 9, 10)
+    expect burst_after("a", ack(10), limit: 20s).is_empty()
+  })
+}
+
+test "the window is at most 64 blocks, and other options are declined" {
+  with_server(() => {
+    expect ask("a", window_request(1)) == option_ack(1)
+    expect ask("b", window_request(65_535)) == option_ack(64)
+    expect ask("c", concat([window_request(8), "blksize\01428\0"])) == option_ack(8)
+    expect ask("d", concat([read_request("fw"), "tsize\00\0"])) == block("v1", 1)
+    expect ask("e", window_request(0)) == block("v1", 1)
+  })
+}
+
+test "lost options are sent again" {
+  with_server(() => {
+    _ = begin("a", window_request(4))
+    expect burst_after("a", [], limit: 1s) == [option_ack(4)]
+    expect burst_after("a", ack(0)) == blocks("v1", 1, 4)
+  })
+}
+
+test "after a loss, sending resumes just past the last acknowledged block" {
+  with_server(() => {
+    begin_window("a", "v1")
+    expect burst_after("a", ack(2)) == blocks("v1", 3, 6)
+    expect burst_after("a", [], limit: 1s) == blocks("v1", 3, 6)
+  })
+}
+
+test "duplicate, stale and premature acknowledgments get no answer, and skip nothing" {
+  with_server(() => {
+    begin_window("a", "v1")
+    expect burst_after("a", ack(4)) == blocks("v1", 5, 8)
+    for number in [4, 4, 4, 2, 0, 9, 10] { expect send("a", ack(number)).is_empty() }
+    expect burst_after("a", [], limit: 1s) == blocks("v1", 5, 8)
+  })
+}
+
+test "duplicate acknowledgments don't keep a transfer alive" {
+  with_server(() => {
+    since = checkpoint()
+    begin_window("a", "v1")
+    while checkpoint().at - since.at < 11_000 { _ = send("a", ack(0)) }
+    expect since.was_logged("went silent")
   })
 }
 

@@ -1,4 +1,4 @@
-// TFTP's packets, as RFC 1350 lays them out.
+// TFTP's packets, as RFC 1350 lays them out, with the options of RFC 2347.
 
 // RFC 2347 keeps a request to 512 bytes, but some clients pad what they send.
 pub const max_incoming_size = 1500
@@ -10,6 +10,7 @@ table Opcode    | number: u16 {
   data          | 3
   ack           | 4
   error         | 5
+  option_ack    | 6
 }
 
 // Why a request or a transfer is turned down. The codes are the protocol's.
@@ -24,7 +25,12 @@ pub table Refusal  | code: u16 | message: Str {
   unknown_transfer | 5         | "unknown transfer ID"
 }
 
-pub data ReadRequest { file_name: Text }
+const window_option = "windowsize"
+
+// `window_size` is the number of blocks that the device offers to take at once.
+pub data ReadRequest { file_name: Text, window_size: OfferedSize? }
+
+pub type OfferedSize = Int where 1 <= it <= 65_535
 
 // What a device sends during a transfer.
 pub type Response = ack(u16) | error | other
@@ -36,14 +42,29 @@ pub fn is_request(packet: [u8]) -> Bool {
   opcode == Opcode.read_request.number or opcode == Opcode.write_request.number
 }
 
-// After its opcode, a request has a file's name and a mode, and each ends with a zero byte.
+// After its opcode, a request has a file's name, a mode, and a name and a value for each option.
+// Each of those ends with a zero byte.
 pub fn parse_request(packet: [u8]) -> ReadRequest fails Refusal {
   if packet.be16(0) == Opcode.write_request.number { fail :upload }
   if packet.be16(0) != Opcode.read_request.number { fail :malformed }
   fields = terminated_fields(packet[2..])
   [name, mode, ..] = fields[..] else fail :malformed
   if not mode.equals_no_case_ascii("octet") { fail :not_binary }
-  ReadRequest { file_name: name.utf8() else fail :malformed }
+  ReadRequest {
+    file_name: name.utf8() else fail :malformed,
+    window_size: offered_window(fields[2..]),
+  }
+}
+
+// An option that is unknown or has an invalid value is declined, by leaving it out of the answer.
+fn offered_window(options: [[u8]]) -> OfferedSize? {
+  for at in 1..options.size by 2 {
+    if options[at - 1].equals_no_case_ascii(window_option) {
+      return OfferedSize.of(try options[at].parse_digits(10))
+    }
+  }
+
+  none
 }
 
 // Leaves out whatever follows the last zero byte.
@@ -64,6 +85,13 @@ pub fn data(block: Int, contents: [u8]) -> List<u8> {
   packet.put_be16(Opcode.data.number)
   packet.put_be16(u16.wrap(block))  // Past 32 MiB, the numbers start again at 0.
   packet.extend(contents)
+  packet
+}
+
+pub fn option_ack(window_size: Int) -> List<u8> {
+  var packet = List<u8>()
+  packet.put_be16(Opcode.option_ack.number)
+  packet.extend("{window_option}\0{window_size}\0")
   packet
 }
 

@@ -49,7 +49,7 @@ fn answer(request: Request, host: Host, root: Path) {
     return Log.line("{subject}: {e}")
   }
 
-  outcome = transfer.run(link, image) catch e {
+  outcome = transfer.run(link, image, wanted.window_size) catch e {
     link.refuse(:read_failed)
     return Log.line("{subject} of {image.release}: {e}")
   }

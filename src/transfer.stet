@@ -2,7 +2,7 @@
 import net
 import tasks
 import ./image { Image }
-import ./packets { Refusal }
+import ./packets { OfferedSize, Refusal }
 import ./window { Burst, Window }
 
 // A transfer's own socket, and the device at the other end.
@@ -18,10 +18,14 @@ pub table Outcome | description: Literal {
 type Event = ack(u16) | ended(Outcome) | nothing
 
 // Fails if the image can't be read.
-pub fn run(link: Link, image: Image) -> Outcome {
-  var window = Window.new(1, image.last_block())
+pub fn run(link: Link, image: Image, offered_size: OfferedSize?) -> Outcome {
+  var window = Window.new(offered_size, image.last_block())
   while not tasks.is_canceled() {
     match window.next_step(Clock.monotonic()) {
+      :send_options => {
+        link.send(packets.option_ack(window.size))
+        window.mark_sent(Clock.monotonic())
+      }
       :send(burst) => {
         link.send_burst(image, burst)
         window.mark_sent(Clock.monotonic())

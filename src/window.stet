@@ -1,8 +1,10 @@
 // Decides which blocks of a transfer go out and when, by RFC 7440. It does no input or output.
 // Blocks are counted from 1 with no upper limit, and only their numbers on the wire wrap around.
+// The answer to a device's options is acknowledged as block 0, so it's treated as that block here.
+import ./packets { OfferedSize }
 
 // This keeps a burst to 33 KB, which a switch's buffer can be expected to hold.
-pub const max_size = 64
+const max_size = 64
 
 const resend_timeout = 1s
 const max_attempts = 10
@@ -11,15 +13,15 @@ const max_attempts = 10
 // acknowledges every block. Waiting for a pause lets one burst answer them all.
 const settle_time = 20ms
 
-pub type WindowSize = Int where 1 <= it <= max_size
+type WindowSize = Int where 1 <= it <= max_size
 
 // The blocks from `first` to `last`, which are sent back to back.
 pub data Burst { first: Int, last: Int }
 
-pub type Step = send(Burst) | wait(Duration) | finish | give_up
+pub type Step = send_options | send(Burst) | wait(Duration) | finish | give_up
 
 pub type Window {
-  size: WindowSize,
+  pub readonly size: WindowSize,
   last_block: Int,
   acknowledged: Int = 0,  // The device has every block up to this one.
   sent: Int = 0,  // No later block has been sent.
@@ -27,22 +29,27 @@ pub type Window {
   due: MonotonicTime = MonotonicTime.distant_past(),  // when the next burst goes out
 }
 
-pub fn Window.new(size: WindowSize, last_block: Int) -> Window {
+// `offered_size` is the device's window size option, if it sent one. It may be granted less.
+pub fn Window.new(offered_size: OfferedSize?, last_block: Int) -> Window {
   require last_block >= 1
 
-  Window { size, last_block }
+  size = offered_size else return Window { size: 1, last_block }
+  Window { size: min(size, max_size), last_block, acknowledged: -1, sent: -1 }
 }
 
 pub fn Window.next_step(self, now: MonotonicTime) -> Step {
   if @acknowledged == @last_block { return :finish }
   if now < @due { return :wait(@due - now) }
   if @attempts == max_attempts { return :give_up }
+  if @acknowledged < 0 { return :send_options }
   :send(Burst { first: @acknowledged + 1, last: @window_end() })
 }
 
-fn Window.window_end(self) -> Int { min(@acknowledged + @size, @last_block) }
+fn Window.window_end(self) -> Int {
+  if @acknowledged < 0 { 0 } else { min(@acknowledged + @size, @last_block) }
+}
 
-// Records that the burst from `next_step` has gone out. `now` is when the sending ended, so that a
+// Records that what `next_step` asked for has gone out. `now` is when the sending ended, so that a
 // slow disk doesn't use up the device's time to answer.
 pub fn Window.mark_sent(edit self, now: MonotonicTime) {
   @sent = @window_end()

@@ -7,8 +7,26 @@ fn Window.send_at(edit self, elapsed: Duration) -> (Int, Int)? {
   (burst.first, burst.last)
 }
 
+// A window whose options the device has acknowledged.
+fn negotiated(size: OfferedSize, last_block: Int) -> Window {
+  var window = Window.new(size, last_block)
+  window.mark_sent(at(0s))
+  window.acknowledge(0, at(0s))
+  window
+}
+
+test "no data goes out until the options are acknowledged" {
+  var window = Window.new(4, 100)
+  expect window.next_step(at(0s)) == :send_options
+  window.mark_sent(at(0s))
+  window.acknowledge(1, at(0s))
+  expect window.next_step(at(1s)) == :send_options
+  window.acknowledge(0, at(1s))
+  expect window.send_at(1s) == (1, 4)
+}
+
 test "each window follows the acknowledgment of the one before" {
-  var window = Window.new(4, 6)
+  var window = negotiated(4, 6)
   expect window.send_at(0s) == (1, 4)
   expect window.next_step(at(1ms)) == :wait(999ms)
   window.acknowledge(4, at(1ms))
@@ -18,7 +36,7 @@ test "each window follows the acknowledgment of the one before" {
 }
 
 test "after a loss, sending resumes just past the last acknowledged block" {
-  var window = Window.new(4, 100)
+  var window = negotiated(4, 100)
   expect window.send_at(0s) == (1, 4)
   window.acknowledge(2, at(0s))
   expect window.send_at(20ms) == (3, 6)
@@ -26,7 +44,7 @@ test "after a loss, sending resumes just past the last acknowledged block" {
 }
 
 test "a run of acknowledgments is answered by one burst" {
-  var window = Window.new(8, 100)
+  var window = negotiated(8, 100)
   expect window.send_at(0s) == (1, 8)
   for number in 1..=5 {
     window.acknowledge(u16(number), at(10ms * number))
@@ -37,7 +55,7 @@ test "a run of acknowledgments is answered by one burst" {
 }
 
 test "a duplicate, stale or premature acknowledgment changes nothing" {
-  var window = Window.new(4, 100)
+  var window = negotiated(4, 100)
   _ = window.send_at(0s)
   window.acknowledge(4, at(0s))
   expect window.send_at(0s) == (5, 8)
@@ -48,7 +66,7 @@ test "a duplicate, stale or premature acknowledgment changes nothing" {
 }
 
 test "a silent device is given up on after ten attempts, and progress starts the count again" {
-  var window = Window.new(4, 100)
+  var window = negotiated(4, 100)
   for second in 0..10 { expect window.send_at(1s * second) == (1, 4) }
   window.acknowledge(4, at(9.5s))
   for second in 10..20 { expect window.send_at(1s * second) == (5, 8) }
