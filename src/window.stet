@@ -25,6 +25,7 @@ pub type Window {
   last_block: Int,
   acknowledged: Int = 0,  // The device has every block up to this one.
   sent: Int = 0,  // No later block has been sent.
+  last_resent: Int? = none,  // the last block that the latest burst repeated, if it repeated any
   attempts: Int = 0,  // how many bursts have gone out since `acknowledged` last moved
   due: MonotonicTime = MonotonicTime.distant_past(),  // when the next burst goes out
 }
@@ -42,8 +43,16 @@ pub fn Window.next_step(self, now: MonotonicTime) -> Step {
   if now < @due { return :wait(@due - now) }
   if @attempts == max_attempts { return :give_up }
   if @acknowledged < 0 { return :send_options }
-  :send(Burst { first: @acknowledged + 1, last: @window_end() })
+  :send(Burst {
+    first: if @is_echo() { @sent + 1 } else { @acknowledged + 1 },
+    last: @window_end(),
+  })
 }
+
+// Some devices answer a repeated block by acknowledging what they already had. Taking that for a
+// loss would repeat more blocks, and so on to the end of the file. So when an acknowledgment stops
+// just where the repeats did, only new blocks are sent. If it was a loss, the timeout mends it.
+fn Window.is_echo(self) -> Bool { @last_resent == @acknowledged and @sent < @window_end() }
 
 fn Window.window_end(self) -> Int {
   if @acknowledged < 0 { 0 } else { min(@acknowledged + @size, @last_block) }
@@ -52,6 +61,7 @@ fn Window.window_end(self) -> Int {
 // Records that what `next_step` asked for has gone out. `now` is when the sending ended, so that a
 // slow disk doesn't use up the device's time to answer.
 pub fn Window.mark_sent(edit self, now: MonotonicTime) {
+  @last_resent = if @acknowledged < @sent and not @is_echo() { @sent } else { none }
   @sent = @window_end()
   @attempts += 1
   @due = now + resend_timeout

@@ -43,6 +43,16 @@ test "after a loss, sending resumes just past the last acknowledged block" {
   expect window.send_at(1020ms) == (3, 6)
 }
 
+test "an acknowledgment of just the repeated blocks brings only new ones, until the timeout" {
+  var window = negotiated(4, 100)
+  expect window.send_at(0s) == (1, 4)
+  window.acknowledge(2, at(0s))
+  expect window.send_at(20ms) == (3, 6)
+  window.acknowledge(4, at(20ms))
+  expect window.send_at(40ms) == (7, 8)
+  expect window.send_at(1040ms) == (5, 8)
+}
+
 test "a run of acknowledgments is answered by one burst" {
   var window = negotiated(8, 100)
   expect window.send_at(0s) == (1, 8)
