@@ -2,7 +2,8 @@
 // hand, so that they share no mistake with the server.
 import file_details
 import server/scenarios {
-  checkpoint, main_host, remove_file, send_sigterm, udp_connect_to, write_bytes, write_file,
+  checkpoint, main_host, power_loss, remove_file, run_command, send_sigterm, start, udp_connect_to,
+  write_bytes, write_file,
 }
 
 with scenarios
@@ -95,6 +96,10 @@ fn blocks(release: Str, first: Int, last: Int) -> List<List<u8>> {
 fn begin_window(device: Str, release: Str) {
   expect begin(device, window_request(4)).1 == option_ack(4)
   expect burst_after(device, ack(0)) == blocks(release, 1, 4)
+}
+
+fn run_promote(release: Str) {
+  expect run_command("promote {release} --root boot").exit_code == 0
 }
 
 fn error_code(packet: [u8]) -> u16? {
@@ -203,6 +208,72 @@ test "an error from the device ends its transfer" {
     _ = begin("a", read_request("fw"))
     expect send("a", [0, 5, 0, 3, 0]).is_empty()
     expect receive("a", 20s).is_empty()
+  })
+}
+
+test "a transfer stays on its release through a promotion, resent blocks included" {
+  with_server(() => {
+    begin_window("old", "v1")
+    run_promote("v2")
+    expect burst_after("old", [], limit: 1s) == blocks("v1", 1, 4)
+    expect burst_after("old", ack(2)) == blocks("v1", 3, 6)
+    begin_window("new", "v2")
+    expect burst_after("old", ack(6)) == blocks("v1", 7, 10)
+  })
+}
+
+test "a transfer is pinned before its options are acknowledged" {
+  with_server(() => {
+    _ = begin("a", window_request(4))
+    run_promote("v2")
+    expect burst_after("a", ack(0)) == blocks("v1", 1, 4)
+  })
+}
+
+test "a transfer outlasts the removal of its release, and the reuse of that name" {
+  with_server(() => {
+    _ = begin("a", read_request("fw"))
+    run_promote("v2")
+    main_host().run_function(() => io.remove_tree("boot/v1"))
+    write_file("boot/v1/fw", firmware("v3"))
+    run_promote("v1")
+    finish("a", "v1", 1)
+    expect ask("b", read_request("fw")) == block("v3", 1)
+  })
+}
+
+test "a transfer outlasts the staging of a release by hard links" {
+  with_server(() => {
+    _ = begin("a", read_request("fw"))
+    main_host().run_function(() => file_details.make_hard_link("boot/v1/fw", "boot/v2/same"))
+    expect send("a", ack(1)) == block("v1", 2)
+    main_host().run_function(() => io.remove_tree("boot/v1"))
+    finish("a", "v1", 2)
+  })
+}
+
+test "a file that is overwritten in place ends its transfer, even if its time is put back" {
+  with_server(() => {
+    _ = begin("a", read_request("fw"))
+    puts_time_back = each(false, true)
+    main_host().run_function(() => {
+      file = io.open_to_write("boot/v1/fw")
+      modified = file.stat().modified
+      file.write_at(0, firmware("v2"))
+      if puts_time_back { file_details.set_metadata(file, modified: modified) }
+    })
+
+    expect error_code(send("a", ack(1))) == 0
+    expect receive("a", 20s).is_empty()
+  })
+}
+
+test "a promotion outlasts a power cut" {
+  with_server(() => {
+    run_promote("v2")
+    power_loss()
+    start([])
+    expect ask("a", read_request("fw")) == block("v2", 1)
   })
 }
 

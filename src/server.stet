@@ -40,7 +40,7 @@ fn answer(request: Request, host: Host, root: Path) {
   }
 
   subject: LogLine = "{device}: {wanted.file_name}"
-  image = releases.open_current(root, wanted.file_name) catch e {
+  var image = releases.open_current(root, wanted.file_name) catch e {
     link.refuse(match e {
       NoCurrentRelease(_) => :no_release
       io.Error(error) => refusal_for(error.reason)
@@ -49,7 +49,7 @@ fn answer(request: Request, host: Host, root: Path) {
     return Log.line("{subject}: {e}")
   }
 
-  outcome = transfer.run(link, image, wanted.window_size) catch e {
+  outcome = transfer.run(link, edit image, wanted.window_size) catch e {
     link.refuse(:read_failed)
     return Log.line("{subject} of {image.release}: {e}")
   }

@@ -18,7 +18,7 @@ pub table Outcome | description: Literal {
 type Event = ack(u16) | ended(Outcome) | nothing
 
 // Fails if the image can't be read.
-pub fn run(link: Link, image: Image, offered_size: OfferedSize?) -> Outcome {
+pub fn run(link: Link, edit image: Image, offered_size: OfferedSize?) -> Outcome {
   var window = Window.new(offered_size, image.last_block())
   while not tasks.is_canceled() {
     match window.next_step(Clock.monotonic()) {
@@ -27,7 +27,7 @@ pub fn run(link: Link, image: Image, offered_size: OfferedSize?) -> Outcome {
         window.mark_sent(Clock.monotonic())
       }
       :send(burst) => {
-        link.send_burst(image, burst)
+        link.send_burst(edit image, burst)
         window.mark_sent(Clock.monotonic())
       }
       :wait(limit) => match link.next_event(limit) {
@@ -48,7 +48,7 @@ fn Link.send(self, packet: [u8]) { _ = Udp.reply(@socket, @device, packet) }
 
 pub fn Link.refuse(self, refusal: Refusal) { @send(packets.error(refusal)) }
 
-fn Link.send_burst(self, image: Image, burst: Burst) {
+fn Link.send_burst(self, edit image: Image, burst: Burst) {
   for i, contents in image.read_blocks(burst.first, burst.last) {
     @send(packets.data(burst.first + i, contents))
   }
