@@ -268,6 +268,21 @@ test "a file that is overwritten in place ends its transfer, even if its time is
   })
 }
 
+test "devices that ask during a promotion and a removal each get one whole release" {
+  with_server(() => simulate(only: [], () => {
+    _ = tasks.map_index(3, i => {
+      if i == 0 {
+        write_file("boot/current", "v2\n")
+        main_host().run_function(() => io.remove_tree("boot/v1"))
+      } else {
+        first = begin("device-{i}", read_request("fw")).1
+        expect first == block("v1", 1) or first == block("v2", 1)
+        finish("device-{i}", if first == block("v1", 1) { "v1" } else { "v2" }, 1)
+      }
+    })
+  }))
+}
+
 test "a promotion outlasts a power cut" {
   with_server(() => {
     run_promote("v2")

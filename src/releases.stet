@@ -37,16 +37,35 @@ pub fn promote(root: Path, name: Str) {
 
 // Opens a file of the current release. Its name can't lead out of the release, even by a link.
 pub fn open_current(root: Path, file_name: Str) -> Image {
-  (name, folder) = current_release(root) catch cause { fail NoCurrentRelease { cause } }
+  // Between reading the pointer and opening the file, an operator may promote another release and
+  // start to remove this one. So what's found only counts if the pointer still says the same.
+  loop {
+    release = current_name(root)
+    image = open_in(root, release, file_name) catch e {
+      if current_name(root) == release { fail e }
+      continue
+    }
 
-  // Many devices begin a name with a slash, by which they mean the top of what's served.
-  Image.new(name, folder.open(file_name.trim_prefix("/")))
+    if current_name(root) == release { return image }
+  }
 }
 
-fn current_release(root: Path) -> (Text, io.Folder) {
-  folder = io.Folder.open_to_read(root)
-  name: Text = folder.read_text(pointer_file).trim_suffix("\n")
-  if not is_release_name(name) { fail folder.error(pointer_file, :invalid) }
-  release = folder.subfolder(name)
-  (name, release)
+fn current_name(root: Path) -> Text fails NoCurrentRelease {
+  {
+    folder = io.Folder.open_to_read(root)
+    name: Text = folder.read_text(pointer_file).trim_suffix("\n")
+    if not is_release_name(name) { fail folder.error(pointer_file, :invalid) }
+    name
+  } catch cause {
+    fail NoCurrentRelease { cause }
+  }
+}
+
+fn open_in(root: Path, release: Str, file_name: Str) -> Image {
+  folder = io.Folder.open_to_read(root).subfolder(release) catch cause {
+    fail NoCurrentRelease { cause }
+  }
+
+  // Many devices begin a name with a slash, by which they mean the top of what's served.
+  Image.new(release, folder.open(file_name.trim_prefix("/")))
 }
