@@ -230,6 +230,35 @@ test "a transfer is pinned before its options are acknowledged" {
   })
 }
 
+test "a repeated request doesn't start a second transfer, of another release" {
+  with_server(() => {
+    (port, _) = begin("a", read_request("fw"))
+    run_promote("v2")
+    expect ask("a", read_request("fw")).is_empty()
+    expect burst_after("a", [], limit: 1s) == [block("v1", 1)]
+    udp_connect_to("a", port)
+    finish("a", "v1", 1)
+  })
+}
+
+test "a device that starts over is served at once" {
+  with_server(() => {
+    (old_port, _) = begin("a", read_request("fw"))
+    expect send("a", ack(1)) == block("v1", 2)
+    (port, first) = begin("a", read_request("fw"))
+    expect port != old_port and first == block("v1", 1)
+  })
+}
+
+test "a device that was dropped can ask again" {
+  with_server(() => {
+    _ = begin("a", read_request("fw"))
+    for _ in 1..10 { expect receive("a", 1s) == block("v1", 1) }
+    expect receive("a", 2s).is_empty()
+    expect ask("a", read_request("fw")) == block("v1", 1)
+  })
+}
+
 test "a transfer outlasts the removal of its release, and the reuse of that name" {
   with_server(() => {
     _ = begin("a", read_request("fw"))

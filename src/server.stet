@@ -3,44 +3,49 @@ import io
 import net
 import system
 import tasks
+import ./admission { Admission, Transfers }
 import ./packets { Refusal }
 import ./releases { NoCurrentRelease }
 import ./transfer { Link }
 
-data Request { device: net.Peer, packet: List<u8> }
+data Datagram { device: net.Peer, packet: List<u8> }
 
 // Returns when it's canceled, or if the socket fails.
 pub fn serve(socket: net.Socket, host: Host, root: Path) {
-  tasks.workers<Request>(
-    limits: tasks.request_limits,
-    () => next_request(socket),
-    request => answer(request, host, root),
-  )
+  with Admission = Transfers.new() {
+    tasks.workers<Datagram>(
+      limits: tasks.request_limits,
+      () => next_request(socket),
+      datagram => answer(datagram, host, root),
+    )
+  }
 }
 
-fn next_request(socket: net.Socket) -> tasks.Next<Request> {
+fn next_request(socket: net.Socket) -> tasks.Next<Datagram> {
   var packet = List<u8>()
   match Udp.receive(socket, edit packet, packets.max_incoming_size) {
-    :ok(_, device) if packets.is_request(packet) => :ok(Request { device, packet })
+    :ok(_, device) if packets.is_request(packet) => :ok(Datagram { device, packet })
     :ok(_, _) | :refused | :timed_out => :not_yet
     :closed | :canceled | :malformed => :done
   }
 }
 
-fn answer(request: Request, host: Host, root: Path) {
-  device = request.device.endpoint() else panic("a UDP sender has an address")
+fn answer(datagram: Datagram, host: Host, root: Path) {
+  device = datagram.device.endpoint() else panic("a UDP sender has an address")
+  ticket =
+    Admission.admit(admission.Request { sender: device, packet: datagram.packet }) else return
   socket = net.listen_udp(host, 0) catch e {
     return Log.line("{device}: no socket to answer from: {e}")  // The device will ask again.
   }
 
-  link = Link { socket, device: request.device }
-  wanted = packets.parse_request(request.packet) catch refusal {
+  link = Link { socket, device: datagram.device }
+  request = packets.parse_request(datagram.packet) catch refusal {
     link.refuse(refusal)
     return Log.line("{device}: {refusal.message}")
   }
 
-  subject: LogLine = "{device}: {wanted.file_name}"
-  var image = releases.open_current(root, wanted.file_name) catch e {
+  subject: LogLine = "{device}: {request.file_name}"
+  var image = releases.open_current(root, request.file_name) catch e {
     link.refuse(match e {
       NoCurrentRelease(_) => :no_release
       io.Error(error) => refusal_for(error.reason)
@@ -49,7 +54,12 @@ fn answer(request: Request, host: Host, root: Path) {
     return Log.line("{subject}: {e}")
   }
 
-  outcome = transfer.run(link, edit image, wanted.window_size) catch e {
+  outcome = transfer.run(
+    link,
+    edit image,
+    request.window_size,
+    () => Admission.mark_heard(ticket),
+  ) catch e {
     link.refuse(:read_failed)
     return Log.line("{subject} of {image.release}: {e}")
   }

@@ -17,9 +17,15 @@ pub table Outcome | description: Literal {
 
 type Event = ack(u16) | ended(Outcome) | nothing
 
-// Fails if the image can't be read.
-pub fn run(link: Link, edit image: Image, offered_size: OfferedSize?) -> Outcome {
-  var window = Window.new(offered_size, image.last_block())
+// Calls `on_first_ack` once the device shows that it has heard from us. Fails if the image can't be
+// read.
+pub fn run(
+  link: Link,
+  edit image: Image,
+  offered_size: OfferedSize?,
+  on_first_ack: fn(),
+) -> Outcome {
+  var window = Window.new(offered_size, image.last_block()), has_heard = false
   while not tasks.is_canceled() {
     match window.next_step(Clock.monotonic()) {
       :send_options => {
@@ -31,7 +37,11 @@ pub fn run(link: Link, edit image: Image, offered_size: OfferedSize?) -> Outcome
         window.mark_sent(Clock.monotonic())
       }
       :wait(limit) => match link.next_event(limit) {
-        :ack(number) => window.acknowledge(number, Clock.monotonic())
+        :ack(number) => {
+          if not has_heard { on_first_ack() }
+          has_heard = true
+          window.acknowledge(number, Clock.monotonic())
+        }
         :ended(outcome) => return outcome
         :nothing => {}
       }
