@@ -1,0 +1,57 @@
+#!/usr/bin/env python3
+"""The built server with a large image, another author's client, and a crowd of silent devices."""
+import contextlib
+import os
+import random
+import shutil
+import socket
+import subprocess
+import time
+
+import devices
+
+SILENT_DEVICES = 500
+
+
+def open_descriptors(server):
+    return len(os.listdir(f"/proc/{server.pid}/fd"))
+
+
+def check_large_image():
+    contents = random.Random(1).randbytes(70 << 20)  # Its block numbers wrap around twice.
+    devices.stage("large", contents)
+    devices.promote("large")
+    assert devices.download(64) == contents
+
+
+def check_curl(contents):
+    # curl offers options that the server has to decline.
+    url = "tftp://%s:%d/fw" % devices.SERVER
+    assert subprocess.check_output(["curl", "--silent", "--max-time", "30", url]) == contents
+
+
+def check_silent_crowd(server, contents):
+    with contextlib.ExitStack() as crowd:
+        for _ in range(SILENT_DEVICES):
+            link = crowd.enter_context(socket.socket(socket.AF_INET, socket.SOCK_DGRAM))
+            link.settimeout(5)
+            link.sendto(devices.request(8), devices.SERVER)
+            link.recv(1024)
+        assert devices.download(8) == contents
+        assert open_descriptors(server) >= SILENT_DEVICES, "the download waited for the silent ones"
+
+        deadline = time.monotonic() + 30
+        while open_descriptors(server) > 30:
+            assert time.monotonic() < deadline, "the silent devices were never dropped"
+            time.sleep(0.2)
+
+
+small = random.Random(2).randbytes(300_000)
+devices.stage("small", small)
+devices.promote("small")
+with devices.running_server() as server:
+    if shutil.which("curl"):
+        check_curl(small)
+    if os.path.isdir("/proc"):
+        check_silent_crowd(server, small)
+    check_large_image()
