@@ -46,11 +46,13 @@ fn answer(datagram: Datagram, host: Host, root: Path) {
 
   subject: LogLine = "{device}: {request.file_name}"
   var image = releases.open_current(root, request.file_name) catch e {
-    link.refuse(match e {
-      NoCurrentRelease(_) => :no_release
-      io.Error(error) => refusal_for(error.reason)
-    })
+    (reason, refusal) = match e {
+      NoCurrentRelease(error) => (error.cause.reason, Refusal.no_release)
+      io.Error(error) => (error.reason, refusal_for(error.reason))
+    }
 
+    // A refusal would end the device's boot. If the server is only full, let the device ask again.
+    if reason is not :too_many { link.refuse(refusal) }
     return Log.line("{subject}: {e}")
   }
 

@@ -3,6 +3,7 @@
 import contextlib
 import os
 import random
+import resource
 import shutil
 import socket
 import subprocess
@@ -46,9 +47,20 @@ def check_silent_crowd(server, contents):
             time.sleep(0.2)
 
 
+def check_full_server(contents):
+    # The crowd takes every descriptor, so a device has to ask until some of them are dropped.
+    with contextlib.ExitStack() as crowd:
+        for _ in range(200):
+            link = crowd.enter_context(socket.socket(socket.AF_INET, socket.SOCK_DGRAM))
+            link.sendto(devices.request(8), devices.SERVER)
+        assert devices.download(8) == contents
+
+
 small = random.Random(2).randbytes(300_000)
 devices.stage("small", small)
 devices.promote("small")
+with devices.running_server(preexec_fn=lambda: resource.setrlimit(resource.RLIMIT_NOFILE, (256, 256))):
+    check_full_server(small)
 with devices.running_server() as server:
     if shutil.which("curl"):
         check_curl(small)
