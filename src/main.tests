@@ -281,6 +281,15 @@ test "a transfer outlasts the staging of a release by hard links" {
   })
 }
 
+test "a transfer outlasts a change to its file's mode" {
+  with_server(() => {
+    begin_window("a", "v1")
+    expect burst_after("a", ack(2)) == blocks("v1", 3, 6)
+    main_host().run_function(() => file_details.chmod("boot/v1/fw", 0o444))
+    expect burst_after("a", ack(6)) == blocks("v1", 7, 10)
+  })
+}
+
 test "a file that is overwritten in place ends its transfer, even if its time is put back" {
   with_server(() => {
     _ = begin("a", read_request("fw"))
