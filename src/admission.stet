@@ -18,6 +18,7 @@ pub unique type Ticket { address: Addr, id: u64 } cleanup Admission.release(addr
 type Entry { id: u64, repeatable: Request? }
 
 pub type Transfers { by_address: Map<Addr, List<Entry>> = Map(), next_id: u64 = 0 }
+  claim every _, entries in @by_address { entries.size <= max_transfers_per_address }
 
 pub fn Transfers.new() -> Transfers { Transfers {} }
 

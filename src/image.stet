@@ -29,6 +29,16 @@ pub fn Image.last_block(self) -> Int { @size / block_size + 1 }
 // can't tell a mixed one.
 pub fn Image.read_blocks(edit self, first: Int, last: Int) -> List<List<u8>> {
   require 1 <= first <= last <= @last_block(), (first - 1) * block_size <= @given_size
+  claim never uses files except [io.File.read_at, io.File.read_with, file_details.metadata_of]
+  claim @file.name == old @file.name and @size == old @size
+  claim if succeeds { result.size == last - first + 1 }
+  claim every contents: List<u8> {
+    if succeeds and io.holds(@file.name, contents) and contents.size == @size {
+      every i, block in result {
+        block == contents[(first + i - 1) * 512..min((first + i) * 512, contents.size)]
+      }
+    }
+  }
 
   start = (first - 1) * block_size
   end = min(last * block_size, @size)

@@ -1,4 +1,5 @@
 // TFTP's packets, as RFC 1350 lays them out, with the options of RFC 2347.
+must only panic explicitly
 
 // RFC 2347 keeps a request to 512 bytes, but some clients pad what they send.
 pub const max_incoming_size = 1500
@@ -81,6 +82,9 @@ pub fn parse_response(packet: [u8]) -> Response {
 }
 
 pub fn data(block: Int, contents: [u8]) -> List<u8> {
+  claim result.be16(0) == 3 and result[4..] == contents
+  claim if block >= 0 { result.be16(2) is some(number) and number == block % 65_536 }
+
   var packet = List<u8>()
   packet.put_be16(Opcode.data.number)
   packet.put_be16(u16.wrap(block))  // Past 32 MiB, the numbers start again at 0.

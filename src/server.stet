@@ -12,6 +12,8 @@ data Datagram { device: net.Peer, packet: List<u8> }
 
 // Returns when it's canceled, or if the socket fails.
 pub fn serve(socket: net.Socket, host: Host, root: Path) {
+  claim never uses files except [files.read]
+
   with Admission = Transfers.new() {
     tasks.workers<Datagram>(
       limits: tasks.request_limits,
@@ -31,6 +33,8 @@ fn next_request(socket: net.Socket) -> tasks.Next<Datagram> {
 }
 
 fn answer(datagram: Datagram, host: Host, root: Path) {
+  claim releases.open_current.calls.size <= 1
+
   device = datagram.device.endpoint() else panic("a UDP sender has an address")
   ticket =
     Admission.admit(admission.Request { sender: device, packet: datagram.packet }) else return

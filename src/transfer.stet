@@ -25,6 +25,9 @@ pub fn run(
   offered_size: OfferedSize?,
   on_first_ack: fn(),
 ) -> Outcome {
+  // Nothing is opened once a transfer has begun, so it can't come to read another release.
+  claim never uses files except [Image.read_blocks]
+
   var window = Window.new(offered_size, image.last_block()), has_heard = false
   while not tasks.is_canceled() {
     match window.next_step(Clock.monotonic()) {

@@ -1,6 +1,8 @@
 // Decides which blocks of a transfer go out and when, by RFC 7440. It does no input or output.
 // Blocks are counted from 1 with no upper limit, and only their numbers on the wire wrap around.
 // The answer to a device's options is acknowledged as block 0, so it's treated as that block here.
+must only panic explicitly
+
 import ./packets { OfferedSize }
 
 // This keeps a burst to 33 KB, which a switch's buffer can be expected to hold.
@@ -29,16 +31,38 @@ pub type Window {
   attempts: Int = 0,  // how many bursts have gone out since `acknowledged` last moved
   due: MonotonicTime = MonotonicTime.distant_past(),  // when the next burst goes out
 }
+  claim 1 <= @last_block <= Size.max_items() and 0 <= @attempts <= max_attempts
+  claim -1 <= @acknowledged <= @sent <= @window_end()
+  claim if @attempts > 0 { @sent == @window_end() }
 
 // `offered_size` is the device's window size option, if it sent one. It may be granted less.
 pub fn Window.new(offered_size: OfferedSize?, last_block: Int) -> Window {
-  require last_block >= 1
+  require 1 <= last_block <= Size.max_items()
+  claim result.last_block == last_block and result.sent == result.acknowledged <= 0
+  claim result.size <= (offered_size else 1)
 
   size = offered_size else return Window { size: 1, last_block }
   Window { size: min(size, max_size), last_block, acknowledged: -1, sent: -1 }
 }
 
 pub fn Window.next_step(self, now: MonotonicTime) -> Step {
+  claim (result is :finish) == (@acknowledged == @last_block)
+  claim (result is :wait(_)) == (@acknowledged < @last_block and now < @due)
+  claim (result is :give_up) == (@acknowledged < @last_block and now >= @due and @attempts == 10)
+  claim if result is :wait(limit) { now + limit == @due }
+
+  // A burst leaves no gap, and stays inside the window and the file.
+  claim if result is :send(burst) {
+    1 <= burst.first <= @sent + 1
+      and @acknowledged < burst.first <= burst.last
+      and burst.last == min(@acknowledged + @size, @last_block)
+  }
+
+  // One that repeats anything, or follows a timeout, starts just past the last acknowledged block.
+  claim if result is :send(burst) and (burst.first <= @sent or @attempts > 0) {
+    burst.first == @acknowledged + 1
+  }
+
   if @acknowledged == @last_block { return :finish }
   if now < @due { return :wait(@due - now) }
   if @attempts == max_attempts { return :give_up }
@@ -61,6 +85,12 @@ fn Window.window_end(self) -> Int {
 // Records that what `next_step` asked for has gone out. `now` is when the sending ended, so that a
 // slow disk doesn't use up the device's time to answer.
 pub fn Window.mark_sent(edit self, now: MonotonicTime) {
+  proved require @attempts < max_attempts
+  claim @acknowledged == old @acknowledged and @attempts == old @attempts + 1 and @due == now + 1s
+  claim every earlier: MonotonicTime {
+    if (old self).next_step(earlier) is :send(burst) { @sent == burst.last }
+  }
+
   @last_resent = if @acknowledged < @sent and not @is_echo() { @sent } else { none }
   @sent = @window_end()
   @attempts += 1
@@ -71,7 +101,21 @@ pub fn Window.mark_sent(edit self, now: MonotonicTime) {
 // timer: answering duplicates would double the traffic for the rest of the file (RFC 1123,
 // 4.2.3.1).
 pub fn Window.acknowledge(edit self, number: u16, now: MonotonicTime) {
+  claim if (old self).is_in_flight(number) {
+    old @acknowledged < @acknowledged and @acknowledged % 65_536 == number and @sent == old @sent
+  } else {
+    identical(self, old self)
+  }
+
+  // Whichever block the device meant, however stale, no later one is taken to have arrived.
+  claim every meant: Int {
+    if meant >= 0 and meant % 65_536 == number and meant > @sent - 65_536 {
+      @acknowledged <= max(old @acknowledged, meant)
+    }
+  }
+
   block = @block_in_flight(number) else return
+  prove has_number(block, number)
   @acknowledged = block
   @attempts = 0
   @due = if block == @sent { now } else { now + settle_time }
@@ -82,3 +126,9 @@ fn Window.block_in_flight(self, number: u16) -> Int? {
   distance = (Int(number) - @acknowledged).floor_mod(1 << 16)
   if 1 <= distance <= @sent - @acknowledged { @acknowledged + distance } else { none }
 }
+
+spec fn Window.is_in_flight(self, number: u16) -> Bool {
+  any block in @acknowledged + 1..@sent + 1 { has_number(block, number) }
+}
+
+spec fn has_number(block: Int, number: u16) -> Bool { block % 65_536 == number }
