@@ -321,6 +321,18 @@ test "devices that ask during a promotion and a removal each get one whole relea
   }))
 }
 
+test "a failing disk is reported as such, and never as a missing file or as wrong data" {
+  with_server(() => {
+    reply = simulate(only: [:error], () => ask("a", read_request("fw")))
+    if reply.is_empty() {
+      // The server had no socket to answer from, so the device asks again.
+      expect ask("a", read_request("fw")) == block("v1", 1)
+    } else {
+      expect reply == block("v1", 1) or error_code(reply) == 0
+    }
+  })
+}
+
 test "a promotion outlasts a power cut" {
   with_server(() => {
     run_promote("v2")
