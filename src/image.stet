@@ -22,7 +22,11 @@ pub fn Image.new(release: Str, take file: io.File) -> Image {
 }
 
 // A short block marks the end of the file, even if that block has to be empty.
-pub fn Image.last_block(self) -> Int { @size / block_size + 1 }
+pub fn Image.last_block(self) -> Int {
+  claim (result - 1) * 512 <= @size < result * 512
+
+  @size / block_size + 1
+}
 
 // Returns the contents of the blocks from `first` to `last`, once all before them have been read.
 // Fails if someone has written to the file in place, since a device can retry a failed transfer but

@@ -34,6 +34,7 @@ pub type Window {
   claim 1 <= @last_block <= Size.max_items() and 0 <= @attempts <= max_attempts
   claim -1 <= @acknowledged <= @sent <= @window_end()
   claim if @attempts > 0 { @sent == @window_end() }
+  claim every method { @last_block == old @last_block and @size == old @size }
 
 // `offered_size` is the device's window size option, if it sent one. It may be granted less.
 pub fn Window.new(offered_size: OfferedSize?, last_block: Int) -> Window {
@@ -89,6 +90,10 @@ pub fn Window.mark_sent(edit self, now: MonotonicTime) {
   claim @acknowledged == old @acknowledged and @attempts == old @attempts + 1 and @due == now + 1s
   claim every earlier: MonotonicTime {
     if (old self).next_step(earlier) is :send(burst) { @sent == burst.last }
+  }
+
+  claim every earlier: MonotonicTime {
+    if (old self).next_step(earlier) is :send_options { @sent == 0 }
   }
 
   @last_resent = if @acknowledged < @sent and not @is_echo() { @sent } else { none }
