@@ -18,3 +18,24 @@
 5. A device that goes silent is dropped, and doesn't hold up the others.
 6. A device can read the files of the current release and nothing else, and can change nothing.
 7. A promotion happens completely or not at all, and outlasts a restart.
+
+## Other rules
+- An acknowledgment from the middle of a window is answered once 20 ms pass without a later one.
+- A duplicate acknowledgment never brings a resend, so if the first block of a window is lost,
+  recovery waits for the one-second timeout.
+- If an acknowledgment stops exactly where a resend's repeated blocks did, it's taken for the
+  device's answer to those repeats, and only new blocks follow. If it did mean a loss, the timeout
+  resumes just past it.
+- A window size that isn't a number from 1 to 65,535 is declined, and blocks go one at a time.
+- A request that is repeated from the same port before any acknowledgment is ignored. After one, it
+  starts a new transfer.
+- A request gets no answer if its address already has 1,000 transfers, or the server is out of file
+  descriptors. The device is expected to ask again. So rule 5 holds until silent devices use up one
+  of those, and then others wait for some to be dropped.
+- A file's name is UTF-8, and may begin with one slash. A name with an empty, `.` or `..` part, or
+  one that meets a symbolic link, is an access violation. A release can't be a symbolic link either.
+- With no current release, or a failing disk, a device gets error 0 and not "file not found".
+- Changing a file's size or modification time ends the transfers that are reading it.
+- An acknowledgment from anyone but the transfer's device gets error 5, and has no other effect.
+- A packet of over 1,500 bytes is ignored.
+- SIGTERM or SIGINT stops the server at once, and running transfers have to start over.
