@@ -21,6 +21,8 @@ began with.
     curl -s tftp://127.0.0.1:6969/fw.bin    # two
     kill $!
 
+`stet release` writes a build to ship, in out/.
+
 - **Stage** a release as a folder in the root. Once it's promoted, don't edit it, but stage another.
 - **Promote** it with `promote`, whether or not the server is running. That syncs the release to
   disk, and then saves its name in the file `current`, which the server reads at each request. To
