@@ -1,6 +1,14 @@
-// These tests run a Window against a model of a device, over a network that loses, repeats and
-// delays packets. The device is written from RFC 7440, in each of the ways that clients read it.
-import ./window { Window }
+// These tests run the server's own loop against a model of a device, over a network that loses,
+// repeats and delays packets. The device is written from RFC 7440, in each of the ways that clients
+// read it.
+import fake_net
+import net
+import system { FakeDisk, FakeLog }
+import tasks
+import ./server
+
+with fake_net
+with Fs, Disk, FileInfo, FileControl = FakeDisk.new(), Log = FakeLog {}
 
 const latency = 1ms
 const device_timeout = 900ms
@@ -65,51 +73,85 @@ fn Network.send(edit self, packet: Packet, now: MonotonicTime) {
   for ms in delays { @in_flight.push((now + latency + 1ms * ms, packet)) }
 }
 
-// Removes the next packet to arrive, if that's by the deadline.
-fn Network.next(edit self, deadline: MonotonicTime) -> (MonotonicTime, Packet)? {
+fn Network.next_arrival(self) -> MonotonicTime? { @in_flight.map(entry => entry.0).min() }
+
+// Removes the next packet that has arrived by now.
+fn Network.next(edit self, now: MonotonicTime) -> Packet? {
   at = try @in_flight.find_min_by(entry => entry.0)
-  if @in_flight[at].0 > deadline { return none }
-  @in_flight.remove(at)
+  if @in_flight[at].0 > now { return none }
+  @in_flight.remove(at).1
+}
+
+// Each block's contents tell its place in the file, even where its number has wrapped around.
+fn contents_of(block: Int, last_block: Int) -> List<u8> {
+  var contents = List<u8>()
+  contents.put_be32(u32(block))
+  if block < last_block { contents.grow_to(512, 0) }
+  contents
+}
+
+// Returns the block that a packet holds. The answer to the options counts as block 0.
+fn block_in(packet: [u8], last_block: Int) -> Int {
+  if packet.be16(0) == 6 { return 0 }
+  block = Int(packet.be32(4) else panic("neither options nor a block"))
+  expect packet == concat([[0, 3], u16.wrap(block).be_bytes(), contents_of(block, last_block)])
+  block
+}
+
+// Plays the device and its network until the server falls silent. Returns how many blocks it sent.
+fn download(edit device: Device, edit network: Network) -> Int {
+  socket = net.listen_udp("127.0.0.1", 0)
+  request = concat([[0, 1], "fw\0octet\0windowsize\0{device.window_size}\0"])
+  _ = Udp.send(socket, "127.0.0.1", 69, request)
+
+  var transfer: net.Peer? = none, blocks_sent = 0
+  loop {
+    now = Clock.monotonic()
+    match network.next(now) {
+      some(:block(block)) => if device.receive(block, now) {
+        network.send(:ack(device.received), now)
+      }
+      some(:ack(block)) => {
+        ack = concat([[0, 4], u16.wrap(block).be_bytes()])
+        _ = Udp.reply(socket, transfer else panic("an answer to nothing"), ack)
+      }
+      none => {
+        var packet = List<u8>()
+        limit = network.next_arrival().map(arrival => arrival - now) else 20s
+        :ok(_, sender) = tasks.limit_waits(
+          limit,
+          () => Udp.receive(socket, edit packet, 516),
+        ) else {
+          if network.in_flight.is_empty() { return blocks_sent }
+          continue
+        }
+
+        transfer = sender
+        block = block_in(packet, device.last_block)
+        if block > 0 { blocks_sent += 1 }
+        network.send(:block(block), Clock.monotonic())
+      }
+    }
+  }
 }
 
 // Runs a transfer to its end, and returns how many blocks were sent more than once.
 fn resends(habit: Habit, size: OfferedSize, last_block: Int, faults: [(Position, Fault)]) -> Int {
-  var window = Window.new(size, last_block)
+  var firmware = List<u8>()
+  for block in 1..=last_block { firmware.append(contents_of(block, last_block)) }
+  Fs.write_file("boot/current", "v1\n")
+  Fs.write_file("boot/v1/fw", firmware)
+
   var device = Device { habit, window_size: size, last_block }
   var network = Network { faults: Map.of(faults, ((at, fault)) => (Int(at), fault)) }
-  var now = Clock.monotonic(), blocks_sent = 0
-  loop {
-    match window.next_step(now) {
-      :send_options => {
-        network.send(:block(0), now)
-        window.mark_sent(now)
-      }
-      :send(burst) => {
-        for block in burst.first..=burst.last { network.send(:block(block), now) }
-        blocks_sent += burst.last - burst.first + 1
-        window.mark_sent(now)
-      }
-      :wait(limit) => {
-        (arrival, packet) = network.next(now + limit) else {
-          now += limit
-          continue
-        }
+  socket = net.listen_udp("127.0.0.1", 69)
+  blocks_sent = tasks.cancel_when(
+    () => download(edit device, edit network),
+    () => server.serve(socket, "127.0.0.1", "boot"),
+  )
 
-        now = arrival
-        match packet {
-          :ack(block) => window.acknowledge(u16.wrap(block), now)
-          :block(block) => if device.receive(block, now) {
-            network.send(:ack(device.received), now)
-          }
-        }
-      }
-      :finish => {
-        expect device.received == last_block
-        return blocks_sent - last_block
-      }
-      :give_up => panic("the server gave up on a device that was still there")
-    }
-  }
+  expect device.received == last_block and Log.lines.last()?.ends_with(": sent") == true
+  blocks_sent - last_block
 }
 
 test "with no faults, nothing is sent twice, even where block numbers wrap around" {
