@@ -20,7 +20,11 @@
 7. A promotion happens completely or not at all, and outlasts a restart.
 
 ## Other rules
-- An acknowledgment from the middle of a window is answered once 20 ms pass without a later one.
+- An acknowledgment from the middle of a window is answered once 20 ms pass without a later one. A
+  device that has paused between acknowledgments gets twice its longest pause, up to a second.
+- To learn whether a device is slow, that wait is a whole second after an acknowledgment of block 1.
+  So it is after three such answers with no acknowledgment of a whole window at once, and if that
+  second brings nothing, after 12 more, then 48, and so on.
 - A duplicate acknowledgment never brings a resend, so if the first block of a window is lost,
   recovery waits for the one-second timeout.
 - If an acknowledgment stops exactly where a resend's repeated blocks did, it's taken for the

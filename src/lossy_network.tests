@@ -18,38 +18,62 @@ type Habit =
   | reports_gaps  // It acknowledges once at a gap, and otherwise only after its timeout.
   | reports_all   // It acknowledges every time.
   | acks_all      // It does that, and acknowledges each expected block too.
+  | acks_pairs    // The same, but it skips the odd blocks if its window's size is even.
 
 type Delay = Int where 1 <= it <= 1500
 type Fault = lose | repeat(ms: Delay) | delay(ms: Delay)
 type Position = Int where 0 <= it < 100
-type OfferedSize = Int where 1 <= it <= 16
+type OfferedSize = Int where 1 <= it <= 64
+type PauseLength = Int where 0 <= it <= 900
+type Stride = Int where 1 <= it <= 20
+
+// A slow device pauses before it answers each block whose number is a multiple of `stride`, as if
+// to write a page of flash. Meanwhile other packets wait their turn.
+type Slowness { ms: PauseLength = 0, stride: Stride = 1, pauses_for_repeats: Bool = false }
 
 type Device {
   habit: Habit,
   window_size: Int,
   last_block: Int,
+  slowness: Slowness,
+  busy_until: MonotonicTime = MonotonicTime.distant_past(),
   received: Int = 0,
   unacknowledged: Int = 0,
   has_reported_gap: Bool = false,
   answered_at: MonotonicTime = MonotonicTime.distant_past(),
 }
 
-// Returns true if the device answers, which it does by acknowledging all that it has received.
-fn Device.receive(edit self, block: Int, now: MonotonicTime) -> Bool {
+// Returns when the device answers, if it does, which is by acknowledging all that it has received.
+fn Device.receive(edit self, block: Int, arrival: MonotonicTime) -> MonotonicTime? {
+  pauses =
+    block % @slowness.stride == 0 and (block == @received + 1 or @slowness.pauses_for_repeats)
+  now = max(arrival, @busy_until) + if pauses { 1ms * @slowness.ms } else { 0s }
+  @busy_until = now
+
   var answers = true
   if block == @received + 1 {
     @received += 1
     @unacknowledged += 1
     @has_reported_gap = false
-    answers = @habit is :acks_all or @unacknowledged == @window_size or block == @last_block
+    count = if @habit is :acks_pairs { block } else { @unacknowledged }
+    answers = count % blocks_per_answer(@habit, @window_size) == 0 or block == @last_block
   } else if @habit is :reports_gaps {
     is_new_gap = block > @received and not @has_reported_gap
     if is_new_gap { @has_reported_gap = true }
     answers = is_new_gap or now - @answered_at >= device_timeout
   }
 
-  if answers { (@unacknowledged, @answered_at) = (0, now) }
-  answers
+  if not answers { return none }
+  (@unacknowledged, @answered_at) = (0, now)
+  now
+}
+
+fn blocks_per_answer(habit: Habit, window_size: Int) -> Int {
+  match habit {
+    :reports_gaps | :reports_all => window_size
+    :acks_all => 1
+    :acks_pairs => if window_size % 2 == 0 { 2 } else { 1 }
+  }
 }
 
 type Packet = block(Int) | ack(Int)
@@ -108,8 +132,8 @@ fn download(edit device: Device, edit network: Network) -> Int {
   loop {
     now = Clock.monotonic()
     match network.next(now) {
-      some(:block(block)) => if device.receive(block, now) {
-        network.send(:ack(device.received), now)
+      some(:block(block)) => if device.receive(block, now) is some(answered_at) {
+        network.send(:ack(device.received), answered_at)
       }
       some(:ack(block)) => {
         ack = concat([[0, 4], u16.wrap(block).be_bytes()])
@@ -136,13 +160,19 @@ fn download(edit device: Device, edit network: Network) -> Int {
 }
 
 // Runs a transfer to its end, and returns how many blocks were sent more than once.
-fn resends(habit: Habit, size: OfferedSize, last_block: Int, faults: [(Position, Fault)]) -> Int {
+fn resends(
+  habit: Habit,
+  size: OfferedSize,
+  last_block: Int,
+  faults: [(Position, Fault)],
+  slowness: Slowness = Slowness {},
+) -> Int {
   var firmware = List<u8>()
   for block in 1..=last_block { firmware.append(contents_of(block, last_block)) }
   Fs.write_file("boot/current", "v1\n")
   Fs.write_file("boot/v1/fw", firmware)
 
-  var device = Device { habit, window_size: size, last_block }
+  var device = Device { habit, window_size: size, last_block, slowness }
   var network = Network { faults: Map.of(faults, ((at, fault)) => (Int(at), fault)) }
   socket = net.listen_udp("127.0.0.1", 69)
   blocks_sent = tasks.cancel_when(
@@ -170,4 +200,42 @@ test "the whole file arrives, and each fault costs at most three windows of rese
 
 test "one reordered block doesn't double the traffic for the rest of the file" {
   expect resends(:reports_all, 2, 500, [(2, :delay(1))]) == 3
+}
+
+test "a device that takes 25 ms over each block is sent each block once" {
+  slowness = Slowness { ms: each(15, 25), pauses_for_repeats: each(false, true) }
+  expect resends(:acks_all, 64, 201, [], slowness) == 0
+}
+
+test "a device that acknowledges each block at a steady pace is sent nothing twice" (
+  size: OfferedSize,
+  ms: PauseLength,
+  pauses_for_repeats: Bool,
+) {
+  expect resends(:acks_all, size, 201, [], Slowness { ms, pauses_for_repeats }) == 0
+}
+
+test "a device that pauses now and then is sent at most three windows twice" (
+  habit: Habit,
+  size: OfferedSize,
+  ms: PauseLength,
+  stride: Stride,
+) {
+  // A whole second without an answer is a timeout, so share the time among one answer's blocks.
+  slowness = Slowness { ms: PauseLength(ms / blocks_per_answer(habit, size)), stride }
+  expect resends(habit, size, 500, [], slowness) <= 3 * size
+}
+
+test "a slow device's faults each cost at most three windows more" (
+  size: OfferedSize,
+  ms: PauseLength,
+  faults: List<(Position, Fault)>,
+) {
+  few_faults = faults.first_items(8)
+  expect resends(:acks_all, size, 500, few_faults, Slowness { ms })
+    <= 3 * size * (few_faults.size + 1)
+}
+
+test "a device that pauses in only some of its windows isn't sent a window again for each pause" {
+  expect resends(:acks_all, 3, 500, [], Slowness { ms: 25, stride: 4 }) <= 9
 }

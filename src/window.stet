@@ -3,6 +3,7 @@
 // The answer to a device's options is acknowledged as block 0, so it's treated as that block here.
 must only panic explicitly
 
+import ./pace { Pace }
 import ./packets { OfferedSize }
 
 // This keeps a burst to 33 KB, which a switch's buffer can be expected to hold.
@@ -10,10 +11,6 @@ const max_size = 64
 
 const resend_timeout = 1s
 const max_attempts = 10
-
-// An acknowledgment from the middle of a window may have others right behind it, as when a device
-// acknowledges every block. Waiting for a pause lets one burst answer them all.
-const settle_time = 20ms
 
 type WindowSize = Int where 1 <= it <= max_size
 
@@ -30,6 +27,8 @@ pub type Window {
   last_resent: Int? = none,  // the last block that the latest burst repeated, if it repeated any
   attempts: Int = 0,  // how many bursts have gone out since `acknowledged` last moved
   due: MonotonicTime = MonotonicTime.distant_past(),  // when the next burst goes out
+  progress_at: MonotonicTime = MonotonicTime.distant_past(),  // when `acknowledged` last moved
+  pace: Pace = Pace.new(),
 }
   claim 1 <= @last_block <= Size.max_items() and 0 <= @attempts <= max_attempts
   claim -1 <= @acknowledged <= @sent <= @window_end()
@@ -96,6 +95,7 @@ pub fn Window.mark_sent(edit self, now: MonotonicTime) {
     if (old self).next_step(earlier) is :send_options { @sent == 0 }
   }
 
+  if @attempts == 0 and @acknowledged < @sent { @pace.note_hasty_burst() }
   @last_resent = if @acknowledged < @sent and not @is_echo() { @sent } else { none }
   @sent = @window_end()
   @attempts += 1
@@ -121,9 +121,12 @@ pub fn Window.acknowledge(edit self, number: u16, now: MonotonicTime) {
 
   block = @block_in_flight(number) else return
   prove has_number(block, number)
+  if @attempts == 0 { @pace.note_pause(now - @progress_at) }
+  if block == @acknowledged + @size { @pace.note_whole_window() }
   @acknowledged = block
   @attempts = 0
-  @due = if block == @sent { now } else { now + settle_time }
+  @progress_at = now
+  @due = if block == @sent { now } else { now + @pace.wait_after(block) }
 }
 
 // Finds the block with this number on the wire, among those that are sent and not acknowledged.

@@ -92,3 +92,44 @@ test "block numbers go on from 65,535 to 0" {
   window.acknowledge(65_535, at(20ms))
   expect window.send_at(1020ms) == (65_537, 65_540)
 }
+
+// Acknowledges a block, sends the burst that follows, and returns how long that had to wait.
+fn Window.wait_after(edit self, number: Int, edit elapsed: Duration) -> Duration {
+  @acknowledge(u16(number), at(elapsed))
+  wait = if @next_step(at(elapsed)) is :wait(limit) { limit } else { 0s }
+  elapsed += wait
+  expect @send_at(elapsed) is not none
+  wait
+}
+
+test "a device that loses the end of every window is seldom kept waiting" {
+  var window = negotiated(8, 1000), elapsed = 0s, long_waits = List<Int>()
+  _ = window.send_at(0s)
+  for round in 1..=100 {
+    wait = window.wait_after(3 * round, edit elapsed)
+    if wait == 1s { long_waits.push(round) } else { expect wait == 20ms }
+  }
+
+  expect long_waits == [4, 17, 66]
+}
+
+test "losses between whole windows are each answered in 20 ms" {
+  var window = negotiated(8, 1000), elapsed = 0s
+  _ = window.send_at(0s)
+  for done in 0..500 by 10 {
+    expect window.wait_after(done + 2, edit elapsed) == 20ms
+    expect window.wait_after(done + 10, edit elapsed) == 0s
+  }
+}
+
+test "a device that has paused is given twice as long from then on" {
+  var window = negotiated(8, 100)
+  _ = window.send_at(0s)
+  window.acknowledge(1, at(0s))
+  expect window.next_step(at(0s)) == :wait(1s)
+  window.acknowledge(2, at(100ms))
+  expect window.next_step(at(100ms)) == :wait(200ms)
+  window.acknowledge(3, at(101ms))
+  expect window.send_at(300ms) is none
+  expect window.send_at(301ms) == (4, 11)
+}
