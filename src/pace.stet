@@ -15,10 +15,22 @@ pub type Pace {
   claim @hasty_bursts <= @max_hasty_bursts and @max_hasty_bursts >= 3
   claim every method { @longest_pause >= old @longest_pause }
 
-pub fn Pace.new() -> Pace { Pace {} }
+pub fn Pace.new() -> Pace {
+  claim result.longest_pause == 0s and result.hasty_bursts == 0 and result.max_hasty_bursts == 3
+
+  Pace {}
+}
 
 // `block` is the one that was acknowledged.
 pub fn Pace.wait_after(self, block: Int) -> Duration {
+  claim 20ms <= result <= 1s
+  claim result >= @longest_pause * 2 or result == 1s
+  claim if block == 1 or @hasty_bursts == @max_hasty_bursts {
+    result == 1s
+  } else {
+    result == 20ms or result <= @longest_pause * 2
+  }
+
   // A device that begins with block 1 alone has either lost block 2 or acknowledges every block.
   if block == 1 or @hasty_bursts == @max_hasty_bursts { return longest_wait }
   min(max(@longest_pause * 2, shortest_wait), longest_wait)

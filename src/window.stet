@@ -34,12 +34,14 @@ pub type Window {
   claim -1 <= @acknowledged <= @sent <= @window_end()
   claim if @attempts > 0 { @sent == @window_end() }
   claim every method { @last_block == old @last_block and @size == old @size }
+  claim every method { @pace.longest_pause >= old @pace.longest_pause }
 
 // `offered_size` is the device's window size option, if it sent one. It may be granted less.
 pub fn Window.new(offered_size: OfferedSize?, last_block: Int) -> Window {
   require 1 <= last_block <= Size.max_items()
   claim result.last_block == last_block and result.sent == result.acknowledged <= 0
-  claim result.size <= (offered_size else 1)
+  claim result.size == min(offered_size else 1, 64) and result.attempts == 0
+  claim result.acknowledged == if offered_size is none { 0 } else { -1 }
 
   size = offered_size else return Window { size: 1, last_block }
   Window { size: min(size, max_size), last_block, acknowledged: -1, sent: -1 }
@@ -49,6 +51,7 @@ pub fn Window.next_step(self, now: MonotonicTime) -> Step {
   claim (result is :finish) == (@acknowledged == @last_block)
   claim (result is :wait(_)) == (@acknowledged < @last_block and now < @due)
   claim (result is :give_up) == (@acknowledged < @last_block and now >= @due and @attempts == 10)
+  claim if result is :send_options { @acknowledged == -1 }
   claim if result is :wait(limit) { now + limit == @due }
 
   // A burst leaves no gap, and stays inside the window and the file.
@@ -95,6 +98,14 @@ pub fn Window.mark_sent(edit self, now: MonotonicTime) {
     if (old self).next_step(earlier) is :send_options { @sent == 0 }
   }
 
+  // Each burst that cuts in on a window counts toward the next long wait.
+  claim if old @attempts == 0
+      and @acknowledged < old @sent
+      and old @pace.hasty_bursts < old @pace.max_hasty_bursts {
+    @pace.hasty_bursts == old @pace.hasty_bursts + 1
+      and @pace.max_hasty_bursts == old @pace.max_hasty_bursts
+  }
+
   if @attempts == 0 and @acknowledged < @sent { @pace.note_hasty_burst() }
   @last_resent = if @acknowledged < @sent and not @is_echo() { @sent } else { none }
   @sent = @window_end()
@@ -116,6 +127,29 @@ pub fn Window.acknowledge(edit self, number: u16, now: MonotonicTime) {
   claim every meant: Int {
     if meant >= 0 and meant % 65_536 == number and meant > @sent - 65_536 {
       @acknowledged <= max(old @acknowledged, meant)
+    }
+  }
+
+  // Progress starts the count of attempts again. The next burst follows at once if nothing is in
+  // flight, and otherwise after the wait that suits the device.
+  claim if @acknowledged > old @acknowledged {
+    @attempts == 0
+      and @progress_at == now
+      and @due == if @acknowledged == @sent { now } else { now + @pace.wait_after(@acknowledged) }
+  }
+
+  // Only a pause that the device ends with no prompting makes the server slower to answer it.
+  claim @pace.longest_pause
+    == if @acknowledged > old @acknowledged and old @attempts == 0 {
+      max(old @pace.longest_pause, now - old @progress_at)
+    } else {
+      old @pace.longest_pause
+    }
+
+  // A device that has just made progress is never given up on, nor left waiting for over a second.
+  claim every later: MonotonicTime {
+    if @acknowledged > old @acknowledged {
+      @next_step(later) is not :give_up and (later < now + 1s or @next_step(later) is not :wait(_))
     }
   }
 
