@@ -39,7 +39,8 @@
 - A file's name is UTF-8, and may begin with one slash. A name with an empty, `.` or `..` part, or
   one that meets a symbolic link, is an access violation. A release can't be a symbolic link either.
 - With no current release, or a failing disk, a device gets error 0 and not "file not found".
-- Changing a file's size or modification time ends the transfers that are reading it.
+- Changing a file's size or modification time ends the transfers that are reading it. If both are
+  kept, a transfer ends when it comes to a block that has changed, and otherwise finishes.
 - An acknowledgment from anyone but the transfer's device gets error 5, and has no other effect.
 - A packet of over 1,500 bytes is ignored.
 - SIGTERM or SIGINT stops the server at once, and running transfers have to start over.

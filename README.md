@@ -66,5 +66,5 @@ Of the rest:
 - On the built program: curl as a client, a 70 MiB image, downloads with losses while releases come
   and go, 500 silent devices, and running out of file descriptors. These scripts need Python 3.
 
-That nobody has overwritten a file in place is checked at run time, before each burst. If someone
-has, the transfer ends with an error.
+That nobody has overwritten a block in place is checked at run time, each time that it's sent,
+against a checksum from the start of the transfer. If someone has, the transfer ends with an error.

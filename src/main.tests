@@ -1,6 +1,7 @@
 // These tests run the real main on a simulated network, disk and clock. They spell packets out by
 // hand, so that they share no mistake with the server.
 import file_details
+import system
 import server/scenarios {
   checkpoint, main_host, power_loss, remove_file, run_command, send_sigterm, start, udp_connect_to,
   write_bytes, write_file,
@@ -303,6 +304,88 @@ test "a file that is overwritten in place ends its transfer, even if its time is
 
     expect error_code(send("a", ack(1))) == 0
     expect receive("a", 20s).is_empty()
+  })
+}
+
+// Writes over v1's firmware from this block on, with v2's, and puts its time back.
+fn overwrite_from(first: Int) {
+  main_host().run_function(() => {
+    file = io.open_to_write("boot/v1/fw")
+    modified = file.stat().modified
+    file.write_at((first - 1) * 512, firmware("v2")[(first - 1) * 512..])
+    file_details.set_metadata(file, modified: modified)
+  })
+}
+
+test "an overwritten block is never sent, even if its release is then removed" {
+  with_server(() => {
+    _ = begin("a", read_request("fw"))
+    first = each(1, 2, 5, 10)
+    overwrite_from(first)
+    if each(false, true) {
+      run_promote("v2")
+      main_host().run_function(() => io.remove_tree("boot/v1"))
+    }
+
+    for number in 2..first { expect send("a", ack(number - 1)) == block("v1", number) }
+    expect error_code(send("a", ack(max(first - 1, 1)))) == 0
+    expect receive("a", 20s).is_empty()
+  })
+}
+
+test "a block that is overwritten after it was sent isn't sent again" {
+  with_server(() => {
+    begin_window("a", "v1")
+    overwrite_from(4)
+    expect burst_after("a", [], limit: 1s).map(error_code) == [0]
+  })
+}
+
+test "a file that is overwritten while the options are agreed on ends its transfer" {
+  with_server(() => {
+    _ = begin("a", window_request(4))
+    overwrite_from(1)
+    expect burst_after("a", ack(0)).map(error_code) == [0]
+  })
+}
+
+test "a file that grows, shrinks or is only touched ends its transfer" {
+  with_server(() => {
+    _ = begin("a", read_request("fw"))
+    size = each(600, 4708, 6000)
+    main_host().run_function(() => {
+      file = io.open_to_write("boot/v1/fw")
+      modified = file.stat().modified
+      file.resize(size)
+      if size == 4708 {
+        file_details.set_metadata(file, modified: system.FileTime.from_seconds(1))
+      } else {
+        file_details.set_metadata(file, modified: modified)
+      }
+    })
+
+    expect error_code(send("a", ack(1))) == 0
+  })
+}
+
+test "a device that asks after an overwrite gets the file as it is, beside an older transfer" {
+  with_server(() => {
+    _ = begin("old", read_request("fw"))
+    overwrite_from(1)
+    expect begin("new", read_request("fw")).1 == block("v2", 1)
+    expect error_code(send("old", ack(1))) == 0
+    finish("new", "v2", 1)
+  })
+}
+
+test "a change that moves none of the file's times is caught, and the device can then ask again" {
+  with_server(() => {
+    _ = begin("silent", read_request("fw"))
+    _ = begin("a", read_request("fw"))
+    main_host().edit_disk(disk => disk.files["boot/v1/fw"] = firmware("v2"))
+    expect error_code(send("a", ack(1))) == 0
+    expect begin("b", read_request("fw")).1 == block("v2", 1)
+    finish("b", "v2", 1)
   })
 }
 

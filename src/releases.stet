@@ -41,12 +41,12 @@ pub fn open_current(root: Path, file_name: Str) -> Image {
   // start to remove this one. So what's found only counts if the pointer still says the same.
   loop {
     release = current_name(root)
-    image = open_in(root, release, file_name) catch e {
+    file = open_in(root, release, file_name) catch e {
       if current_name(root) == release { fail e }
       continue
     }
 
-    if current_name(root) == release { return image }
+    if current_name(root) == release { return Image.new(release, file) }
   }
 }
 
@@ -61,11 +61,11 @@ fn current_name(root: Path) -> Text fails NoCurrentRelease {
   }
 }
 
-fn open_in(root: Path, release: Str, file_name: Str) -> Image {
+fn open_in(root: Path, release: Str, file_name: Str) -> io.File {
   folder = io.Folder.open_to_read(root).subfolder(release) catch cause {
     fail NoCurrentRelease { cause }
   }
 
   // Many devices begin a name with a slash, by which they mean the top of what's served.
-  Image.new(release, folder.open(file_name.trim_prefix("/")))
+  folder.open(file_name.trim_prefix("/"))
 }

@@ -4,6 +4,7 @@ import net
 import system
 import tasks
 import ./admission { Admission, Transfers }
+import ./checksums { Checksums }
 import ./packets { Refusal }
 import ./releases { NoCurrentRelease }
 import ./transfer { Link }
@@ -14,7 +15,7 @@ data Datagram { device: net.Peer, packet: List<u8> }
 pub fn serve(socket: net.Socket, host: Host, root: Path) {
   claim never uses files except [files.read]
 
-  with Admission = Transfers.new() {
+  with Admission = Transfers.new(), Checksums = checksums.Lists.new() {
     tasks.workers<Datagram>(
       limits: tasks.request_limits,
       () => next_request(socket),
@@ -49,7 +50,7 @@ fn answer(datagram: Datagram, host: Host, root: Path) {
   }
 
   subject: LogLine = "{device}: {request.file_name}"
-  var image = releases.open_current(root, request.file_name) catch e {
+  image = releases.open_current(root, request.file_name) catch e {
     (reason, refusal) = match e {
       NoCurrentRelease(error) => (error.cause.reason, Refusal.no_release)
       io.Error(error) => (error.reason, refusal_for(error.reason))
@@ -62,7 +63,7 @@ fn answer(datagram: Datagram, host: Host, root: Path) {
 
   outcome = transfer.run(
     link,
-    edit image,
+    image,
     request.window_size,
     () => Admission.mark_heard(ticket),
   ) catch e {

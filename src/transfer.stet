@@ -19,12 +19,7 @@ type Event = ack(u16) | ended(Outcome) | nothing
 
 // Calls `on_first_ack` once the device shows that it has heard from us. Fails if the image can't be
 // read.
-pub fn run(
-  link: Link,
-  edit image: Image,
-  offered_size: OfferedSize?,
-  on_first_ack: fn(),
-) -> Outcome {
+pub fn run(link: Link, image: Image, offered_size: OfferedSize?, on_first_ack: fn()) -> Outcome {
   // Nothing is opened once a transfer has begun, so it can't come to read another release.
   claim never uses files except [Image.read_blocks]
 
@@ -36,7 +31,7 @@ pub fn run(
         window.mark_sent(Clock.monotonic())
       }
       :send(burst) => {
-        link.send_burst(edit image, burst)
+        link.send_burst(image, burst)
         window.mark_sent(Clock.monotonic())
       }
       :wait(limit) => match link.next_event(limit) {
@@ -61,7 +56,7 @@ fn Link.send(self, packet: [u8]) { _ = Udp.reply(@socket, @device, packet) }
 
 pub fn Link.refuse(self, refusal: Refusal) { @send(packets.error(refusal)) }
 
-fn Link.send_burst(self, edit image: Image, burst: Burst) {
+fn Link.send_burst(self, image: Image, burst: Burst) {
   for i, contents in image.read_blocks(burst.first, burst.last) {
     @send(packets.data(burst.first + i, contents))
   }

@@ -1,0 +1,51 @@
+#!/usr/bin/env python3
+"""On a real disk, a file that is overwritten in place never reaches a device as a mix."""
+import mmap
+import os
+import shutil
+import socket
+
+import devices
+
+
+def overwrite(path, start):
+    before = os.stat(path)
+    with open(path, "r+b") as file:
+        file.seek(start)
+        file.write(b"B" * (1500 - start))
+    os.utime(path, ns=(before.st_atime_ns, before.st_mtime_ns))
+
+
+def overwrite_all_and_remove(release):
+    overwrite(f"boot/{release}/fw", 0)
+    devices.promote("spare")
+    shutil.rmtree(f"boot/{release}")
+
+
+def check_ends_with_error(change):
+    with socket.socket(socket.AF_INET, socket.SOCK_DGRAM) as link:
+        link.settimeout(5)
+        link.sendto(b"\0\1fw\0octet\0", devices.SERVER)
+        first, transfer = link.recvfrom(1024)
+        assert first == b"\0\3\0\1" + b"A" * 512, first
+        change()
+        link.sendto(b"\0\4\0\1", transfer)
+        while (packet := link.recv(1024)) == first:  # A slow change outlasts the timeout.
+            pass
+        assert packet.startswith(b"\0\5\0\0"), packet
+
+
+for name in ["spare", "removed", "tail", "mapped"]:
+    devices.stage(name, b"A" * 1500)
+with devices.running_server():
+    devices.promote("removed")
+    check_ends_with_error(lambda: overwrite_all_and_remove("removed"))
+
+    devices.promote("tail")
+    check_ends_with_error(lambda: overwrite("boot/tail/fw", 512))
+
+    # Only the first write to a mapped page moves the file's times.
+    devices.promote("mapped")
+    with open("boot/mapped/fw", "r+b") as file, mmap.mmap(file.fileno(), 0) as mapping:
+        mapping.write(b"A" * 512)
+        check_ends_with_error(lambda: mapping.write(b"B" * 988))
