@@ -16,6 +16,10 @@ pub type Image {
 }
 
 pub fn Image.new(release: Str, take file: io.File) -> Image {
+  claim if succeeds {
+    result.release == release and identical(result.file, old file)
+  }
+
   metadata = file_details.metadata_of(file)
   (share, list) = checksums.of_file(file, metadata)
   Image { release, file, checksums: list, share, size: metadata.size, modified: metadata.modified }

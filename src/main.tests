@@ -3,8 +3,8 @@
 import file_details
 import system
 import server/scenarios {
-  checkpoint, main_host, power_loss, remove_file, run_command, send_sigterm, start, udp_connect_to,
-  write_bytes, write_file,
+  checkpoint, main_host, power_loss, remove_file, run_command, send_sigterm, set_disk_fault, start,
+  udp_connect_to, write_bytes, write_file,
 }
 
 with scenarios
@@ -402,6 +402,20 @@ test "devices that ask during a promotion and a removal each get one whole relea
       }
     })
   }))
+}
+
+test "a request that is caught between the pointer and its file goes on to the new release" {
+  with_server(() => {
+    set_disk_fault(:stalled("boot/v1/fw"))
+    expect ask("a", read_request("fw")).is_empty()
+    main_host().edit_disk(disk => {
+      disk.write_file("boot/current", "v2\n")
+      if each(false, true) { _ = disk.files.swap_remove("boot/v1/fw") }
+    })
+
+    set_disk_fault(:ok)
+    expect receive("a", 500ms) == block("v2", 1)
+  })
 }
 
 test "a failing disk is reported as such, and never as a missing file or as wrong data" {

@@ -20,11 +20,35 @@ NoCurrentRelease is Shown {
 
 // A release is directly inside the root, and its name fits on a line.
 fn is_release_name(name: Str) -> Bool {
+  claim if result {
+    name != "" and name != "." and name != ".." and every c in name.bytes { c != '/' }
+  }
+
   name is not "" | "." | ".." and not name.has('/') and not name.has('\n')
 }
 
 // Makes a staged release the current one, for the transfers that begin from now on.
 pub fn promote(root: Path, name: Str) {
+  claim never uses files except [
+    files.read,
+    io.Folder.open_to_edit,
+    io.Folder.sync_tree,
+    io.Folder.sync,
+    io.Folder.save,
+  ]
+  claim io.Folder.save.calls.size <= 1
+  claim if succeeds { io.Folder.save returned _ }
+
+  // All that's written is the pointer, durably, and only once the release itself is on the disk.
+  claim before io.Folder.save(folder, path, contents, _, durable) {
+    path == pointer_file
+      and contents == name.bytes + ['\n']
+      and durable
+      and is_release_name(name)
+      and io.Folder.sync_tree(folder, name) returned _
+      and io.Folder.sync(folder, "") returned _
+  }
+
   folder = io.Folder.open_to_edit(root)
   is_staged = is_release_name(name) and folder.stat(name)?.kind == :folder
   if not is_staged { fail NoSuchRelease { name } }
@@ -37,6 +61,18 @@ pub fn promote(root: Path, name: Str) {
 
 // Opens a file of the current release. Its name can't lead out of the release, even by a link.
 pub fn open_current(root: Path, file_name: Str) -> Image {
+  claim if succeeds {
+    is_release_name(result.release) and is_named_current(root, result.release)
+  }
+
+  claim if succeeds { was_opened_in(root, result.release, file_name, result.file) }
+
+  // The pointer named that release both just before the file was opened, and after.
+  claim before open_in(_, release, _) { is_named_current(root, release) }
+  claim before Image.new(_, _) {
+    after open_in(_, _, _) returned _ { current_name returned _ }
+  }
+
   // Between reading the pointer and opening the file, an operator may promote another release and
   // start to remove this one. So what's found only counts if the pointer still says the same.
   loop {
@@ -51,6 +87,8 @@ pub fn open_current(root: Path, file_name: Str) -> Image {
 }
 
 fn current_name(root: Path) -> Text fails NoCurrentRelease {
+  claim if succeeds { is_release_name(result) and is_named_current(root, result) }
+
   {
     folder = io.Folder.open_to_read(root)
     name: Text = folder.read_text(pointer_file).trim_suffix("\n")
@@ -62,10 +100,35 @@ fn current_name(root: Path) -> Text fails NoCurrentRelease {
 }
 
 fn open_in(root: Path, release: Str, file_name: Str) -> io.File {
+  claim if succeeds { was_opened_in(root, release, file_name, result) }
+
   folder = io.Folder.open_to_read(root).subfolder(release) catch cause {
     fail NoCurrentRelease { cause }
   }
 
   // Many devices begin a name with a slash, by which they mean the top of what's served.
   folder.open(file_name.trim_prefix("/"))
+}
+
+// The latest reading of the root's pointer file gave this release's name.
+pub spec fn is_named_current(root: Path, release: Str) -> Bool {
+  last io.Folder.read_text(top, path, _) returned text
+    and path == pointer_file
+    and (text.bytes == release.bytes or text.bytes == release.bytes + ['\n'])
+    and is_root(root, top)
+}
+
+// This very handle came from opening that name in that release's folder.
+pub spec fn was_opened_in(root: Path, release: Str, file_name: Str, file: io.File) -> Bool {
+  any io.Folder.subfolder(top, name) returned folder {
+    is_root(root, top) and name == release and any io.Folder.open(parent, path) returned opened {
+      identical(parent, folder)
+        and identical(opened, file)
+        and (file_name.bytes == path.bytes or file_name.bytes == ['/'] + path.bytes)
+    }
+  }
+}
+
+spec fn is_root(root: Path, folder: io.Folder) -> Bool {
+  any io.Folder.open_to_read(path) returned opened { path == root and identical(opened, folder) }
 }
