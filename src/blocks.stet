@@ -15,6 +15,10 @@ pub fn read(file: io.File, file_size: Size, first: Int, last: Int) -> List<List<
   require 1 <= first <= last <= count(file_size)
   claim never uses files except [io.File.read_at]
   claim if succeeds { result.size == last - first + 1 }
+  claim if succeeds {
+    every i, block in result { block.size == min(file_size - (first + i - 1) * 512, 512) }
+  }
+
   claim every contents: List<u8> {
     if succeeds and io.holds(file.name, contents) and contents.size == file_size {
       every i, block in result { block == block_of(contents, first + i) }

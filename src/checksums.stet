@@ -54,6 +54,13 @@ pub fn of_file(file: io.File, metadata: Metadata) -> (Share, Frozen<List<u64>>) 
 }
 
 fn read_list(file: io.File, size: Size) -> List<u64> {
+  claim if succeeds { result.size == blocks.count(size) }
+  claim every contents: List<u8> {
+    if succeeds and io.holds(file.name, contents) and contents.size == size {
+      every i, checksum in result { checksum == of_block(blocks.block_of(contents, i + 1)) }
+    }
+  }
+
   var list = List<u64>()
   while list.size < blocks.count(size) {
     if not tasks.yield_now() { fail file.error(:canceled) }

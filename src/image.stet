@@ -11,7 +11,7 @@ pub type Image {
   pub readonly file: io.File,
   pub readonly checksums: Frozen<List<u64>>,
   share: Share,
-  size: Size,
+  pub readonly size: Size,
   modified: FileTime,
 }
 
@@ -37,10 +37,8 @@ pub fn Image.read_blocks(self, first: Int, last: Int) -> List<List<u8>> {
   require 1 <= first <= last <= @last_block()
   claim never uses files except [io.File.read_at, file_details.metadata_of]
   claim if succeeds { result.size == last - first + 1 }
-  claim every contents: List<u8> {
-    if succeeds and io.holds(@file.name, contents) and contents.size == @size {
-      every i, block in result { block == blocks.block_of(contents, first + i) }
-    }
+  claim if succeeds {
+    every i, block in result { @has_block(first + i, block) }
   }
 
   burst = blocks.read(@file, @size, first, last)
@@ -57,4 +55,16 @@ pub fn Image.read_blocks(self, first: Int, last: Int) -> List<List<u8>> {
   }
 
   burst
+}
+
+// The bytes are this block of the file, if nobody writes to it. Whatever is written, they have the
+// size and the checksum that the block had when the transfer began.
+pub spec fn Image.has_block(self, block: Int, bytes: [u8]) -> Bool {
+  @checksums.get(block - 1) == checksums.of_block(bytes)
+    and bytes.size == min(@size - (block - 1) * 512, 512)
+    and every contents: List<u8> {
+      if io.holds(@file.name, contents) and contents.size == @size {
+        bytes == blocks.block_of(contents, block)
+      }
+    }
 }

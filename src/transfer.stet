@@ -57,6 +57,14 @@ fn Link.send(self, packet: [u8]) { _ = Udp.reply(@socket, @device, packet) }
 pub fn Link.refuse(self, refusal: Refusal) { @send(packets.error(refusal)) }
 
 fn Link.send_burst(self, image: Image, burst: Burst) {
+  // The burst's blocks go to the device in order, each under its own number, and none is left out.
+  claim before Udp.reply(_, to, packet) {
+    block = burst.first + Udp.reply.calls.size
+    to == @device and block <= burst.last and carries(packet, image, block)
+  }
+
+  claim if succeeds { Udp.reply.calls.size == burst.last - burst.first + 1 }
+
   for i, contents in image.read_blocks(burst.first, burst.last) {
     @send(packets.data(burst.first + i, contents))
   }
@@ -81,4 +89,11 @@ fn Link.next_event(self, limit: Duration) -> Event {
     }
     :error | :other => :nothing
   }
+}
+
+pub spec fn carries(packet: [u8], image: Image, block: Int) -> Bool {
+  packet.be16(0) == 3
+    and packet.be16(2) is some(number)
+    and number == block % 65_536
+    and image.has_block(block, packet[4..])
 }
