@@ -46,6 +46,8 @@ pub fn is_request(packet: [u8]) -> Bool {
 // After its opcode, a request has a file's name, a mode, and a name and a value for each option.
 // Each of those ends with a zero byte.
 pub fn parse_request(packet: [u8]) -> ReadRequest fails Refusal {
+  claim if succeeds { asks_for(packet, result.file_name) }
+
   if packet.be16(0) == Opcode.write_request.number { fail :upload }
   if packet.be16(0) != Opcode.read_request.number { fail :malformed }
   fields = terminated_fields(packet[2..])
@@ -55,6 +57,13 @@ pub fn parse_request(packet: [u8]) -> ReadRequest fails Refusal {
     file_name: name.utf8() else fail :malformed,
     window_size: offered_window(fields[2..]),
   }
+}
+
+pub spec fn asks_for(packet: [u8], file_name: Str) -> Bool {
+  packet.be16(0) == 1
+    and appears_at(packet, file_name.bytes, 2)
+    and packet.get(2 + file_name.size) == 0
+    and not file_name.bytes.has(0)
 }
 
 // An option that is unknown or has an invalid value is declined, by leaving it out of the answer.

@@ -15,6 +15,10 @@ data Datagram { device: net.Peer, packet: List<u8> }
 pub fn serve(socket: net.Socket, host: Host, root: Path) {
   claim never uses files except [files.read]
 
+  // Nothing is sent but by `answer`, and only in the way that its claims describe.
+  claim never uses Udp except [Udp.receive, answer]
+  claim before answer(_, _, served) { served == root }
+
   with Admission = Transfers.new(), Checksums = checksums.Lists.new() {
     tasks.workers<Datagram>(
       limits: tasks.request_limits,
@@ -34,7 +38,19 @@ fn next_request(socket: net.Socket) -> tasks.Next<Datagram> {
 }
 
 fn answer(datagram: Datagram, host: Host, root: Path) {
-  claim releases.open_current.calls.size <= 1
+  claim releases.open_current.calls.size <= 1 and transfer.run.calls.size <= 1
+  claim never uses Udp except [Udp.listen, Udp.receive, Udp.reply]
+
+  // All the data that answers a request is from the file that it names, in the current release.
+  claim before Udp.reply(_, to, packet) {
+    if packet.be16(0) == 3 {
+      to == datagram.device and any releases.open_current(in_root, name) returned image {
+        in_root == root
+          and packets.asks_for(datagram.packet, name)
+          and any block in 1..=image.last_block() { transfer.carries(packet, image, block) }
+      }
+    }
+  }
 
   device = datagram.device.endpoint() else panic("a UDP sender has an address")
   ticket =

@@ -23,6 +23,30 @@ pub fn run(link: Link, image: Image, offered_size: OfferedSize?, on_first_ack: f
   // Nothing is opened once a transfer has begun, so it can't come to read another release.
   claim never uses files except [Image.read_blocks]
 
+  // Data goes only to the device, and only as a block of the burst that the window asked for.
+  claim before Udp.reply(_, to, packet) {
+    if packet.be16(0) == 3 {
+      to == link.device
+        and last Window.next_step returned :send(burst)
+        and any block in burst.first..=burst.last { carries(packet, image, block) }
+    }
+  }
+
+  // The window is the size of the file, and is told of each sending before it's asked again.
+  claim Window.new.calls.size <= 1
+  claim before Window.new(offered, last_block) {
+    offered == offered_size and last_block == image.last_block()
+  }
+
+  claim before Window.next_step(_, _) {
+    Window.mark_sent.calls.size == Link.send_burst.calls.size + packets.option_ack.calls.size
+  }
+
+  // It hears of nothing but the device's own acknowledgments, and it alone says when that's enough.
+  claim before Window.acknowledge(_, number, _) { last Link.next_event returned :ack(number) }
+  claim if succeeds and result is :finished { last Window.next_step returned :finish }
+  claim if succeeds and result is :device_silent { last Window.next_step returned :give_up }
+
   var window = Window.new(offered_size, image.last_block()), has_heard = false
   while not tasks.is_canceled() {
     match window.next_step(Clock.monotonic()) {
@@ -71,6 +95,12 @@ fn Link.send_burst(self, image: Image, burst: Burst) {
 }
 
 fn Link.next_event(self, limit: Duration) -> Event {
+  claim if result is :ack(number) {
+    any Udp.receive(_, packet, _) returned :ok(_, sender) {
+      sender == @device and packet.be16(0) == 4 and packet.be16(2) == number
+    }
+  }
+
   var packet = List<u8>()
   received =
     tasks.limit_waits(limit, () => Udp.receive(@socket, edit packet, packets.max_incoming_size))
