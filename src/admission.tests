@@ -26,3 +26,34 @@ test "an address at its limit keeps only itself out, and nothing is left when it
   tickets.clear()
   expect Admission.by_address.is_empty()
 }
+
+type Port = Int where 1 <= it <= 3
+type Action = ask(Port) | hear(nth: u8) | end(nth: u8)
+
+test "a request is ignored just while its own transfer runs unheard, whatever the others do" (
+  actions: List<Action>,
+) {
+  var tickets = List<Ticket>(), unheard_ports = List<Port?>()
+  for action in actions {
+    match action {
+      :ask(port) => {
+        admitted = Admission.admit(request("10.0.0.1", port))
+        expect (admitted is none) == unheard_ports.has(port)
+        if take admitted is some(ticket) {
+          tickets.push(ticket)
+          unheard_ports.push(port)
+        }
+      }
+      :hear(nth) => if not tickets.is_empty() {
+        Admission.mark_heard(tickets[Int(nth) % tickets.size])
+        unheard_ports[Int(nth) % tickets.size] = none
+      }
+      :end(nth) => if not tickets.is_empty() {
+        _ = unheard_ports.remove(Int(nth) % tickets.size)
+        _ = tickets.remove(Int(nth) % tickets.size)
+      }
+    }
+
+    expect Admission.by_address.values().sum(entries => entries.size) == tickets.size
+  }
+}

@@ -59,3 +59,12 @@ test "whichever reads fail, nobody is left waiting or gets a wrong list" {
 
   expect Checksums.entries.is_empty()
 }
+
+test "a list is kept until the last of its users leaves, in whichever order they do" {
+  _ = write_blocks("a", 2)
+  var users = List.filled_by(3, _ => open("a"))
+  _ = users.remove(each(0..3))
+  _ = users.remove(each(0..2))
+  _ = open("a")
+  expect Checksums.publish.calls.size == 1
+}

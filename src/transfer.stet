@@ -32,12 +32,13 @@ pub fn run(link: Link, image: Image, offered_size: OfferedSize?, on_first_ack: f
     }
   }
 
-  // The window is the size of the file, and is told of each sending before it's asked again.
+  // The window fits the file and what the device is granted, and is told of each sending.
   claim Window.new.calls.size <= 1
   claim before Window.new(offered, last_block) {
     offered == offered_size and last_block == image.last_block()
   }
 
+  claim before packets.option_ack(granted) { granted == min(offered_size else 1, 64) }
   claim before Window.next_step(_, _) {
     Window.mark_sent.calls.size == Link.send_burst.calls.size + packets.option_ack.calls.size
   }

@@ -18,11 +18,35 @@ def open_descriptors(server):
     return len(os.listdir(f"/proc/{server.pid}/fd"))
 
 
+def peak_memory(server):
+    with open(f"/proc/{server.pid}/status") as status:
+        return next(int(line.split()[1]) << 10 for line in status if line.startswith("VmHWM"))
+
+
 def check_large_image():
     contents = random.Random(1).randbytes(70 << 20)  # Its block numbers wrap around twice.
     devices.stage("large", contents)
     devices.promote("large")
     assert devices.download(64) == contents
+
+
+def check_crowd_on_huge_image(server):
+    # Taking the checksums of a huge file mustn't hold up a small one, or be done for each device.
+    devices.stage("huge", b"")
+    os.truncate("boot/huge/fw", 1 << 30)
+    with open("boot/huge/small", "wb") as file:
+        file.write(b"x")
+    devices.promote("huge")
+    with contextlib.ExitStack() as crowd:
+        links = [crowd.enter_context(socket.socket(socket.AF_INET, socket.SOCK_DGRAM)) for _ in range(50)]
+        for link in links:
+            link.settimeout(60)
+            link.sendto(devices.request(8), devices.SERVER)
+        links[0].sendto(b"\0\1small\0octet\0", devices.SERVER)
+        assert links[0].recv(1024) == b"\0\3\0\1x", "the small file waited for the huge one"
+        for link in links[1:]:
+            assert link.recv(1024).startswith(b"\0\6")
+    assert peak_memory(server) < 200 << 20, "each device had checksums of its own"
 
 
 def check_curl(contents):
@@ -67,3 +91,6 @@ with devices.running_server() as server:
     if os.path.isdir("/proc"):
         check_silent_crowd(server, small)
     check_large_image()
+if os.path.isdir("/proc"):
+    with devices.running_server() as server:
+        check_crowd_on_huge_image(server)
