@@ -8,6 +8,10 @@
 - **Is a boot that fetches several files one transfer?** It's taken to be one transfer for each
   file, since TFTP has nothing that ties requests together. So a promotion can fall between a
   device's kernel and its root file system. Parts that have to match belong in one file.
+- **Should the timeout grow for a slow device?** It's a fixed second, so a device that needs longer
+  to get through a window looks like one that lost it, and is sent it again each second. If it's as
+  slow to discard repeats, it can fall behind until it's dropped. A longer timeout would help it,
+  but would keep silent devices for longer. For now it has to ask for a smaller window.
 
 ## Rules that must always hold
 1. A device never gets a mix of two images. Every block, resent or not, comes from the release that
@@ -41,6 +45,7 @@
 - With no current release, or a failing disk, a device gets error 0 and not "file not found".
 - Changing a file's size or modification time ends the transfers that are reading it. If both are
   kept, a transfer ends when it comes to a block that has changed, and otherwise finishes.
+- A file that is written to before a request's first answer may be served as it then is.
 - An acknowledgment from anyone but the transfer's device gets error 5, and has no other effect.
 - A packet of over 1,500 bytes is ignored.
 - SIGTERM or SIGINT stops the server at once, and running transfers have to start over.

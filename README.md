@@ -38,33 +38,71 @@ A window is at most 64 blocks of 512 bytes. What isn't acknowledged is sent agai
 device is dropped after 10 attempts with no progress. Uploads and text mode are refused, and other
 options are declined. NOTES.md has the finer rules.
 
+A file is read once through before the first answer, to take a checksum of each block. That takes
+about 0.2 s for 512 MiB that's in the cache, and memory of 1/64 of its size. Transfers of one file
+that overlap share both.
+
 ## What's proved
 
-Of the decisions about what to send and when (src/window.stet):
+Of the data that a device is sent (src/server.stet, transfer.stet, releases.stet and image.stet):
+- Every data packet goes to the device that asked, and is from the one file that was opened for its
+  request. A running transfer opens no file.
+- That file was opened under the name that the request gave, in the folder of the release that
+  `current` named both just before and just after.
+- Each block goes out under its own number. It's the right piece of that file, if nobody writes to
+  the file. A burst's blocks are handed to the socket in order, and none is left out.
+- The server sends only the blocks that the window asks for, tells the window of each burst, and
+  passes on only the device's own acknowledgments. A transfer is finished, or dropped for silence,
+  only when the window says so.
+
+Of the window's decisions about what to send and when (src/window.stet and pace.stet):
 - No block is skipped. Only a block that was sent can be acknowledged, and a transfer finishes only
   when its last block is. However stale an acknowledgment is, up to 65,535 blocks, nothing past the
   block that it meant is taken to have arrived.
 - Every resend starts just past the last acknowledged block, and stays inside the window.
 - An acknowledgment that isn't for a block in flight changes nothing, not even a timer.
 - Without progress, bursts are a second apart, and the server gives up after the tenth.
+- Progress starts that count again. The next burst is due at once if nothing is in flight, and
+  otherwise in 20 ms to a second. Up to that second, it's at least twice the longest pause that the
+  device has made between acknowledgments with no burst in between.
 
 Of the rest:
-- A request looks up the current release's file at most once, and a running transfer opens no file.
-- The blocks that are read are the right 512-byte pieces of that file, if nobody writes to it.
 - Serving never changes a file.
+- A promotion writes nothing but `current`, and only after it has synced the release.
 - The table of running transfers never has more than 1,000 for one address.
+
+These proofs say what may be sent, and not that a request is ever answered. They take on trust that
+an open file stays the same file, and that `io.Folder` lets no name lead out of a folder. They know
+a release only by its name.
+
+## What's checked at run time
+
+Each time that a block is about to be sent, it's compared with its checksum from the start of the
+transfer, and the file's size and modification time with what they were then. If any differs, the
+transfer ends with an error. So an overwritten block isn't sent, even if the file's time is put back
+or its release is removed. It's proved that no block skips its checksum, and that reading an
+unchanged file gives the right ones. Sharing them among transfers is only tested.
+
+A write that comes before the checksums have been taken may be served as part of the file, even if
+it's half done. A checksum is XXH64, which catches accidents, but not a forgery.
 
 ## What's only tested
 
-- That the server carries out those decisions on its sockets, with the right contents in each block,
-  and how it reads requests and negotiates the window.
-- That the file it opens is the current release's and never one outside it, and that a transfer
-  stays on it through promotions and removals.
+- That a valid request is answered and its whole file arrives, what a refusal says, how the mode and
+  the options are read, and that the server keeps to the window's times.
+- That a name with `..` or a link is refused, and that a transfer outlasts promotions and removals.
+- That a repeated request is ignored, and that silent devices don't hold up others.
 - That a promotion is all or nothing through crashes, power cuts and disk errors.
-- That resends don't snowball. On a model network that loses, repeats and delays packets, with three
-  kinds of client, each fault costs at most three windows.
-- On the built program: curl as a client, a 70 MiB image, downloads with losses while releases come
-  and go, 500 silent devices, and running out of file descriptors. These scripts need Python 3.
-
-That nobody has overwritten a block in place is checked at run time, each time that it's sent,
-against a checksum from the start of the transfer. If someone has, the transfer ends with an error.
+- That resends don't snowball. The server's own loop runs against four kinds of device, with windows
+  of up to 64, on a model network that loses, repeats and delays packets.
+  - Each of up to eight faults costs at most three windows of resends.
+  - A device that acknowledges each block at a steady pace, of up to 900 ms, is sent nothing twice
+    if the network has no faults.
+  - One that pauses for the same time every few blocks, or that is slow on a faulty network, costs
+    at most three windows more, as long as it discards repeated blocks at once.
+  - **None of this holds for a device that takes over a second to acknowledge anything new.** It's
+    sent its window again each second. If it's also slow to discard repeats, they can pile up until
+    it's dropped. Such a device needs a smaller window.
+- On the built program: curl as a client, a 70 MiB image, a crowd that asks for one of 1 GiB,
+  downloads with losses while releases come and go, files overwritten in place, 500 silent devices,
+  and running out of file descriptors. These scripts need Python 3.
