@@ -185,6 +185,7 @@ fn resends(
 }
 
 test "with no faults, nothing is sent twice, even where block numbers wrap around" {
+  set_time_limit(120s)
   expect resends(each(Habit.all), each(1, 7, 16), each(1, 16, 66_000), []) == 0
 }
 

@@ -46,7 +46,9 @@ fn read_request(name: Str) -> List<u8> { concat([[0, 1], "{name}\0octet\0"]) }
 fn ack(number: Int) -> List<u8> { [0, 4, 0, u8(number)] }
 
 // Sends a packet, and returns the first reply, which is empty if none comes promptly.
-fn send(device: Str, packet: [u8]) -> List<u8> { write_bytes(device, packet, 50ms).bytes() }
+fn send(device: Str, packet: [u8], limit: Duration = 50ms) -> List<u8> {
+  write_bytes(device, packet, limit).bytes()
+}
 
 fn receive(device: Str, limit: Duration) -> List<u8> { write_bytes(device, [], limit).bytes() }
 
@@ -56,9 +58,9 @@ fn ask(device: Str, packet: [u8]) -> List<u8> {
 }
 
 // Makes a request, and points the device at the transfer's port. Returns that and the first reply.
-fn begin(device: Str, request: [u8]) -> (net.Port, List<u8>) {
+fn begin(device: Str, request: [u8], limit: Duration = 50ms) -> (net.Port, List<u8>) {
   udp_connect_to(device, server_port)
-  reply = write_bytes(device, request, 50ms)
+  reply = write_bytes(device, request, limit)
   digits = reply.header("from").cut_last(':').1 else panic("an address has a port")
   port = net.Port(digits.to_int() else panic("a port is a number"))
   udp_connect_to(device, port)
@@ -66,12 +68,12 @@ fn begin(device: Str, request: [u8]) -> (net.Port, List<u8>) {
 }
 
 // Acknowledges `acknowledged` and each block after it, and expects the rest of the firmware.
-fn finish(device: Str, release: Str, acknowledged: Int) {
+fn finish(device: Str, release: Str, acknowledged: Int, limit: Duration = 50ms) {
   for number in acknowledged..10 {
-    expect send(device, ack(number)) == block(release, number + 1)
+    expect send(device, ack(number), limit) == block(release, number + 1)
   }
 
-  expect send(device, ack(10)).is_empty()
+  expect send(device, ack(10), limit).is_empty()
 }
 
 fn window_request(size: Int) -> List<u8> { concat([read_request("fw"), "windowsize\0{size}\0"]) }
@@ -396,9 +398,10 @@ test "devices that ask during a promotion and a removal each get one whole relea
         write_file("boot/current", "v2\n")
         main_host().run_function(() => io.remove_tree("boot/v1"))
       } else {
-        first = begin("device-{i}", read_request("fw")).1
+        // The simulation resumes the server late at each of its waits, and those delays add up.
+        first = begin("device-{i}", read_request("fw"), limit: 5s).1
         expect first == block("v1", 1) or first == block("v2", 1)
-        finish("device-{i}", if first == block("v1", 1) { "v1" } else { "v2" }, 1)
+        finish("device-{i}", if first == block("v1", 1) { "v1" } else { "v2" }, 1, limit: 5s)
       }
     })
   }))
