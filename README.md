@@ -98,8 +98,8 @@ it's half done. A checksum is XXH64, which catches accidents, but not a forgery.
   - Each of up to eight faults costs at most three windows of resends.
   - A device that acknowledges each block at a steady pace, of up to 900 ms, is sent nothing twice
     if the network has no faults.
-  - One that pauses for the same time every few blocks, or that is slow on a faulty network, costs
-    at most three windows more, as long as it discards repeated blocks at once.
+  - If the network has faults, that device's slowness costs at most three windows more. So does a
+    pause of one length every few blocks, with no faults. Both need repeats to be discarded at once.
   - **None of this holds for a device that takes over a second to acknowledge anything new.** It's
     sent its window again each second. If it's also slow to discard repeats, they can pile up until
     it's dropped. Such a device needs a smaller window.
