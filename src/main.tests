@@ -253,6 +253,19 @@ test "a device that starts over is served at once" {
   })
 }
 
+test "a device that starts over after a promotion isn't sent both releases at once" {
+  with_server(() => {
+    _ = begin("a", read_request("fw"))
+    expect send("a", ack(1)) == block("v1", 2)
+    run_promote("v2")
+    expect ask("a", read_request("fw")).is_empty()
+    for _ in 1..10 { expect receive("a", 1s) == block("v1", 2) }
+    expect receive("a", 2s).is_empty()
+    expect begin("a", read_request("fw")).1 == block("v2", 1)
+    finish("a", "v2", 1)
+  })
+}
+
 test "a device that was dropped can ask again" {
   with_server(() => {
     _ = begin("a", read_request("fw"))
