@@ -15,7 +15,7 @@
 
 ## Rules that must always hold
 1. A device never gets a mix of two images. Every block, resent or not, comes from the release that
-   was current when its transfer began.
+   was current when its transfer began, and one port is never sent two files at once.
 2. No data is skipped. A transfer only counts as finished once its last block is acknowledged.
 3. After a loss, sending resumes just past the last acknowledged block.
 4. A duplicate or stale acknowledgment never sets off a flood of resends.
@@ -37,6 +37,9 @@
 - A window size that isn't a number from 1 to 65,535 is declined, and blocks go one at a time.
 - A request that is repeated from the same port before any acknowledgment is ignored. After one, it
   starts a new transfer.
+- If a port asks for a different file than it's being sent, or for the same name after a promotion,
+  the new transfer waits for the old one. That one is dropped as soon as it waits in vain for an
+  acknowledgment. So a device that wants two files at once has to use two ports.
 - A request gets no answer if its address already has 1,000 transfers, or the server is out of file
   descriptors. The device is expected to ask again. So rule 5 holds until silent devices use up one
   of those, and then others wait for some to be dropped.

@@ -70,6 +70,7 @@ Of the rest:
 - Serving never changes a file.
 - A promotion writes nothing but `current`, and only after it has synced the release.
 - The table of running transfers never has more than 1,000 for one address.
+- A transfer doesn't start while that table has one that sends another file to the same port.
 
 These proofs say what may be sent, and not that a request is ever answered. They take on trust that
 an open file stays the same file, and that `io.Folder` lets no name lead out of a folder. They know
@@ -92,6 +93,7 @@ it's half done. A checksum is XXH64, which catches accidents, but not a forgery.
   the options are read, and that the server keeps to the window's times.
 - That a name with `..` or a link is refused, and that a transfer outlasts promotions and removals.
 - That a repeated request is ignored, and that silent devices don't hold up others.
+- That a transfer stays in the table until it ends, and makes way for a device that starts over.
 - That a promotion is all or nothing through crashes, power cuts and disk errors.
 - That resends don't snowball. The server's own loop runs against four kinds of device, with windows
   of up to 64, on a model network that loses, repeats and delays packets.

@@ -2,21 +2,28 @@
 must only panic explicitly
 
 import addr { Addr }
+import tasks
+import ./image { FileId }
 
 // This is generous for a site behind one address, yet keeps one faulty host from taking every task.
 const max_transfers_per_address = 1000
 
-pub shared port Admission = Transfers { admit, mark_heard, release }
+const transfer_ended = tasks.Notify.new()
+
+pub shared port Admission = Transfers { admit, take_turn, mark_heard, release }
 
 // A request as it arrived, and where it came from.
 pub data Request { sender: addr.Endpoint, packet: List<u8> }
+
+pub type Turn = send | wait | superseded
 
 // A place among the running transfers, which is given up however its task ends.
 pub unique type Ticket { address: Addr, id: u64 } cleanup Admission.release(address, id)
 
 // Until a device is heard from, it may not have heard from us, and may repeat its request.
-type Entry { id: u64, repeatable: Request? }
+type Entry { id: u64, port: u16, repeatable: Request?, file: FileId? = none }
 
+// An address's entries are in the order of their requests.
 pub type Transfers { by_address: Map<Addr, List<Entry>> = Map(), next_id: u64 = 0 }
   claim every _, entries in @by_address { entries.size <= max_transfers_per_address }
 
@@ -32,9 +39,45 @@ pub fn Transfers.admit(edit self, request: Request) -> Ticket? {
 
   id = @next_id
   @next_id +%= 1
-  entries.push(Entry { id, repeatable: request })
+  entries.push(Entry { id, port: request.sender.port, repeatable: request })
   Ticket { address, id }
 }
+
+// Waits until no other file is going to the device's port. Returns false if the wait is canceled,
+// or a later request takes this one's place.
+pub fn wait_for_turn(ticket: Ticket, file: FileId) -> Bool {
+  claim if result { Admission.take_turn(ticket, file) returned :send }
+
+  var turn = Turn.wait
+  _ = transfer_ended.wait_until(() => {
+    turn = Admission.take_turn(ticket, file)
+    turn is not :wait
+  })
+
+  turn is :send
+}
+
+// A device that starts over is still sent blocks by the transfer that it left, and some clients
+// take a block from any port. So a port is sent one file at a time, and the later request prevails.
+pub fn Transfers.take_turn(edit self, ticket: Ticket, file: FileId) -> Turn {
+  claim if result is :send {
+    @by_address.get(ticket.address) is some(entries) and any own in entries {
+      own.id == ticket.id and own.file == file and every other in entries {
+        if other.port == own.port { other.file is none or other.file == file }
+      }
+    }
+  }
+
+  edit entries = @by_address.get(ticket.address) else return :superseded
+  at = entries.find_where(entry => entry.id == ticket.id) else return :superseded
+  entries[at].file = file
+  port = entries[at].port
+  rival = entries.find_last_where(entry => entry.port == port and entry.sends_other_than(file))
+    else return :send
+  if rival > at { :superseded } else { :wait }
+}
+
+fn Entry.sends_other_than(self, file: FileId) -> Bool { @file is some(own) and own != file }
 
 // From now on, the same request means that the device has started over.
 pub fn Transfers.mark_heard(edit self, ticket: Ticket) {
@@ -48,4 +91,5 @@ pub fn Transfers.release(edit self, address: Addr, id: u64) {
   edit entries = @by_address.get(address) else return
   entries.retain(entry => entry.id != id)
   if entries.is_empty() { _ = @by_address.swap_remove(address) }
+  transfer_ended.wake_all()
 }

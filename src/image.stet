@@ -6,9 +6,13 @@ import system { FileTime }
 import ./blocks
 import ./checksums { Checksums, Share }
 
+// No other file can take these numbers while the file is open.
+pub data FileId { device: Int, inode: Int }
+
 pub type Image {
   pub readonly release: Text,
   pub readonly file: io.File,
+  pub readonly file_id: FileId,
   pub readonly checksums: Frozen<List<u64>>,
   share: Share,
   pub readonly size: Size,
@@ -22,7 +26,15 @@ pub fn Image.new(release: Str, take file: io.File) -> Image {
 
   metadata = file_details.metadata_of(file)
   (share, list) = checksums.of_file(file, metadata)
-  Image { release, file, checksums: list, share, size: metadata.size, modified: metadata.modified }
+  Image {
+    release,
+    file,
+    file_id: FileId { device: metadata.device, inode: metadata.inode },
+    checksums: list,
+    share,
+    size: metadata.size,
+    modified: metadata.modified,
+  }
 }
 
 pub fn Image.last_block(self) -> Int {

@@ -259,10 +259,38 @@ test "a device that starts over after a promotion isn't sent both releases at on
     expect send("a", ack(1)) == block("v1", 2)
     run_promote("v2")
     expect ask("a", read_request("fw")).is_empty()
-    for _ in 1..10 { expect receive("a", 1s) == block("v1", 2) }
-    expect receive("a", 2s).is_empty()
-    expect begin("a", read_request("fw")).1 == block("v2", 1)
-    finish("a", "v2", 1)
+    for _ in 0..10 { expect receive("a", 1s) == block("v2", 1) }
+    expect receive("a", 20s).is_empty()
+  })
+}
+
+test "a request that the network repeats after a promotion leaves the running transfer alone" {
+  with_server(() => {
+    (port, _) = begin("a", read_request("fw"))
+    expect send("a", ack(1)) == block("v1", 2)
+    run_promote("v2")
+    expect ask("a", read_request("fw")).is_empty()
+    udp_connect_to("a", port)
+    for number in 2..10 { expect send("a", ack(number)) == block("v1", number + 1) }
+  })
+}
+
+test "a device whose last acknowledgment is lost doesn't get that file in place of its next" {
+  with_server(() => {
+    write_file("boot/v1/menu", "x")
+    expect ask("a", read_request("menu")) == [0, 3, 0, 1, 'x']
+    expect ask("a", read_request("fw")).is_empty()
+    for _ in 0..10 { expect receive("a", 1s) == block("v1", 1) }
+    expect receive("a", 20s).is_empty()
+  })
+}
+
+test "a device that has finished one file is sent its next at once" {
+  with_server(() => {
+    write_file("boot/v1/menu", "x")
+    _ = begin("a", read_request("menu"))
+    expect send("a", ack(1)).is_empty()
+    expect ask("a", read_request("fw")) == block("v1", 1)
   })
 }
 

@@ -45,6 +45,9 @@ type Device {
   latest: (net.Peer, u16)? = none,
   release: u8 = 0,
   editions: [u8; 2] = [0, 0],
+  file: [u8; 3] = [0, 0, 0],
+  senders: Set<net.Peer> = Set(),          // those of that file
+  earlier_senders: Set<net.Peer> = Set(),  // those of the files before it
 }
 
 // Takes in packets until none has come for this long.
@@ -59,6 +62,14 @@ fn Device.listen(edit self, limit: Duration) {
         expect release >= @release and edition >= @editions[part]
         (@latest, @release) = ((sender, number), release)
         @editions[part] = edition
+
+        if [part, release, edition] != @file {
+          @earlier_senders.add_all(replace(edit @senders, Set()))
+          @file = [part, release, edition]
+        }
+
+        expect not @earlier_senders.has(sender)
+        @senders.add(sender)
       }
       else => panic("neither options nor a block")
     }
@@ -111,7 +122,9 @@ fn play(actions: [Action]) {
   expect device.release == release + 1
 }
 
-test "once a device has been sent newer firmware, no older block follows" (actions: List<Action>) {
+test "a port is sent one file at a time, and never older firmware after newer" (
+  actions: List<Action>,
+) {
   promote(0, 0)
   socket = net.listen_udp("127.0.0.1", 69)
   tasks.cancel_when(

@@ -52,6 +52,11 @@ fn answer(datagram: Datagram, host: Host, root: Path) {
     }
   }
 
+  // It isn't sent until the table of transfers agrees that no other file is going to that port.
+  claim before transfer.run(_, image, _, _, _) {
+    Admission.take_turn(_, image.file_id) returned :send
+  }
+
   device = datagram.device.endpoint() else panic("a UDP sender has an address")
   ticket =
     Admission.admit(admission.Request { sender: device, packet: datagram.packet }) else return
@@ -77,11 +82,16 @@ fn answer(datagram: Datagram, host: Host, root: Path) {
     return Log.line("{subject}: {e}")
   }
 
+  if not admission.wait_for_turn(ticket, image.file_id) {
+    return Log.line("{subject} of {image.release}: ended before its turn")
+  }
+
   outcome = transfer.run(
     link,
     image,
     request.window_size,
     () => Admission.mark_heard(ticket),
+    () => Admission.take_turn(ticket, image.file_id) is :superseded,
   ) catch e {
     link.refuse(:read_failed)
     return Log.line("{subject} of {image.release}: {e}")

@@ -12,14 +12,22 @@ pub table Outcome | description: Literal {
   finished        | "sent"
   device_silent   | "dropped, since the device went silent"
   device_aborted  | "aborted by the device"
+  superseded      | "dropped, since the device asked for another file"
   interrupted     | "interrupted"
 }
 
 type Event = ack(u16) | ended(Outcome) | nothing
 
-// Calls `on_first_ack` once the device shows that it has heard from us. Fails if the image can't be
-// read.
-pub fn run(link: Link, image: Image, offered_size: OfferedSize?, on_first_ack: fn()) -> Outcome {
+// Calls `on_first_ack` once the device shows that it has heard from us. Only asks `is_superseded`
+// when a wait brings nothing, since a device that still answers hasn't started over, and the
+// network has just repeated its request. Fails if the image can't be read.
+pub fn run(
+  link: Link,
+  image: Image,
+  offered_size: OfferedSize?,
+  on_first_ack: fn(),
+  is_superseded: fn() -> Bool,
+) -> Outcome {
   // Nothing is opened once a transfer has begun, so it can't come to read another release.
   claim never uses files except [Image.read_blocks]
 
@@ -66,7 +74,7 @@ pub fn run(link: Link, image: Image, offered_size: OfferedSize?, on_first_ack: f
           window.acknowledge(number, Clock.monotonic())
         }
         :ended(outcome) => return outcome
-        :nothing => {}
+        :nothing => if is_superseded() { return :superseded }
       }
       :finish => return :finished
       :give_up => return :device_silent
