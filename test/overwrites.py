@@ -35,7 +35,15 @@ def check_ends_with_error(change):
         assert packet.startswith(b"\0\5\0\0"), packet
 
 
-for name in ["spare", "removed", "tail", "mapped"]:
+def check_is_refused():
+    with socket.socket(socket.AF_INET, socket.SOCK_DGRAM) as link:
+        link.settimeout(5)
+        link.sendto(b"\0\1fw\0octet\0", devices.SERVER)
+        packet = link.recv(1024)
+        assert packet.startswith(b"\0\5\0\0"), packet[:20]
+
+
+for name in ["spare", "removed", "tail", "copied", "mapped"]:
     devices.stage(name, b"A" * 1500)
 with devices.running_server():
     devices.promote("removed")
@@ -43,6 +51,14 @@ with devices.running_server():
 
     devices.promote("tail")
     check_ends_with_error(lambda: overwrite("boot/tail/fw", 512))
+
+    # A slow copy may pause for longer than a whole transfer takes.
+    devices.promote("copied")
+    with open("boot/copied/fw", "r+b", buffering=0) as file:
+        file.write(b"B" * 700)
+        check_is_refused()
+        file.write(b"B" * 800)
+    assert devices.download(8) == b"B" * 1500
 
     # Only the first write to a mapped page moves the file's times.
     devices.promote("mapped")
