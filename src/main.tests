@@ -411,6 +411,34 @@ test "a file that grows, shrinks or is only touched ends its transfer" {
   })
 }
 
+type Offset = Int where 0 <= it <= 4708
+
+test "a file isn't served until its writer has finished, wherever and however long it pauses" (
+  written: Offset,
+  truncates: Bool,
+  offers_window: Bool,
+) {
+  with_server(() => {
+    _ = tasks.all(
+      () => main_host().run_function(() => {
+        file = io.open_to_write("boot/v1/fw")
+        if truncates { file.resize(0) }
+        file.write_at(0, firmware("v2")[..written])
+        _ = tasks.sleep(1m)
+        file.write_at(written, firmware("v2")[written..])
+      }),
+      () => {
+        _ = tasks.sleep(30s)
+        request = if offers_window { window_request(4) } else { read_request("fw") }
+        expect error_code(ask("a", request)) == 0
+      },
+    )
+
+    expect begin("b", read_request("fw")).1 == block("v2", 1)
+    finish("b", "v2", 1)
+  })
+}
+
 test "a device that asks after an overwrite gets the file as it is, beside an older transfer" {
   with_server(() => {
     _ = begin("old", read_request("fw"))
