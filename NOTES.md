@@ -48,7 +48,8 @@
 - With no current release, or a failing disk, a device gets error 0 and not "file not found".
 - Changing a file's size or modification time ends the transfers that are reading it. If both are
   kept, a transfer ends when it comes to a block that has changed, and otherwise finishes.
-- A file that is written to before a request's first answer may be served as it then is.
+- A request for a file that is open for writing gets error 0. Once the writer has closed it, it's
+  served as it then is.
 - An acknowledgment from anyone but the transfer's device gets error 5, and has no other effect.
 - A packet of over 1,500 bytes is ignored.
 - SIGTERM or SIGINT stops the server at once, and running transfers have to start over.

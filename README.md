@@ -84,8 +84,10 @@ transfer ends with an error. So an overwritten block isn't sent, even if the fil
 or its release is removed. It's proved that no block skips its checksum, and that reading an
 unchanged file gives the right ones. Sharing them among transfers is only tested.
 
-A write that comes before the checksums have been taken may be served as part of the file, even if
-it's half done. A checksum is XXH64, which catches accidents, but not a forgery.
+A file that any program has open for writing is refused. Only Linux can tell, for a file on a local
+disk, and only if the server's user owns the file or is root. Otherwise a half-written file may be
+served, and so may one whose writer gave up. A checksum is XXH64, which catches accidents, but not a
+forgery.
 
 ## What's only tested
 

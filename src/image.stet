@@ -3,6 +3,7 @@
 import file_details
 import io
 import system { FileTime }
+import unix { Metadata }
 import ./blocks
 import ./checksums { Checksums, Share }
 
@@ -19,12 +20,12 @@ pub type Image {
   modified: FileTime,
 }
 
-pub fn Image.new(release: Str, take file: io.File) -> Image {
+// `metadata` is the state that the file has to stay in.
+pub fn Image.new(release: Str, take file: io.File, metadata: Metadata) -> Image {
   claim if succeeds {
     result.release == release and identical(result.file, old file)
   }
 
-  metadata = file_details.metadata_of(file)
   (share, list) = checksums.of_file(file, metadata)
   Image {
     release,

@@ -1,6 +1,8 @@
 // The releases on disk. The root folder has a folder for each release, and a file that names the
 // current one.
+import file_details
 import io
+import unix { Metadata }
 import ./image { Image }
 
 const pointer_file = "current"
@@ -69,7 +71,7 @@ pub fn open_current(root: Path, file_name: Str) -> Image {
 
   // The pointer named that release both just before the file was opened, and after.
   claim before open_in(_, release, _) { is_named_current(root, release) }
-  claim before Image.new(_, _) {
+  claim before Image.new(_, _, _) {
     after open_in(_, _, _) returned _ { current_name returned _ }
   }
 
@@ -77,12 +79,12 @@ pub fn open_current(root: Path, file_name: Str) -> Image {
   // start to remove this one. So what's found only counts if the pointer still says the same.
   loop {
     release = current_name(root)
-    file = open_in(root, release, file_name) catch e {
+    (file, metadata) = open_in(root, release, file_name) catch e {
       if current_name(root) == release { fail e }
       continue
     }
 
-    if current_name(root) == release { return Image.new(release, file) }
+    if current_name(root) == release { return Image.new(release, file, metadata) }
   }
 }
 
@@ -99,15 +101,22 @@ fn current_name(root: Path) -> Text fails NoCurrentRelease {
   }
 }
 
-fn open_in(root: Path, release: Str, file_name: Str) -> io.File {
-  claim if succeeds { was_opened_in(root, release, file_name, result) }
+fn open_in(root: Path, release: Str, file_name: Str) -> (io.File, Metadata) {
+  claim if succeeds { was_opened_in(root, release, file_name, result.0) }
 
   folder = io.Folder.open_to_read(root).subfolder(release) catch cause {
     fail NoCurrentRelease { cause }
   }
 
   // Many devices begin a name with a slash, by which they mean the top of what's served.
-  folder.open(file_name.trim_prefix("/"))
+  path = file_name.trim_prefix("/")
+  file = folder.open(path)
+
+  // A writer that has paused changes nothing for a transfer to notice. The metadata is read first,
+  // so that one who opens the file after this test is noticed by its size or its time.
+  metadata = file_details.metadata_of(file)
+  if folder.is_open_for_writing(path) == true { fail file.error(:busy) }
+  (file, metadata)
 }
 
 // The latest reading of the root's pointer file gave this release's name.

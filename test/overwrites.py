@@ -16,6 +16,13 @@ def overwrite(path, start):
     os.utime(path, ns=(before.st_atime_ns, before.st_mtime_ns))
 
 
+def overwrite_by_mapping(path):
+    before = os.stat(path)
+    with open(path, "r+b") as file, mmap.mmap(file.fileno(), 0) as mapping:
+        mapping[512:] = b"B" * 988
+    os.utime(path, ns=(before.st_atime_ns, before.st_mtime_ns))
+
+
 def overwrite_all_and_remove(release):
     overwrite(f"boot/{release}/fw", 0)
     devices.promote("spare")
@@ -60,8 +67,10 @@ with devices.running_server():
         file.write(b"B" * 800)
     assert devices.download(8) == b"B" * 1500
 
-    # Only the first write to a mapped page moves the file's times.
+    # Only the first write to a mapped page moves the file's times, so a mapping counts as a writer.
     devices.promote("mapped")
     with open("boot/mapped/fw", "r+b") as file, mmap.mmap(file.fileno(), 0) as mapping:
+        file.close()
         mapping.write(b"A" * 512)
-        check_ends_with_error(lambda: mapping.write(b"B" * 988))
+        check_is_refused()
+    check_ends_with_error(lambda: overwrite_by_mapping("boot/mapped/fw"))
