@@ -208,6 +208,16 @@ test "a device that takes 25 ms over each block is sent each block once" {
   expect resends(:acks_all, 64, 201, [], slowness) == 0
 }
 
+test "a device that takes 25 ms over each packet gets its file, with a window of 64" {
+  slowness = Slowness { ms: 25, pauses_for_repeats: true }
+  expect resends(:reports_gaps, 64, 500, [], slowness) <= 3 * 64
+}
+
+test "one lost block doesn't end the transfer of a device that takes 40 ms over each packet" {
+  slowness = Slowness { ms: 40, pauses_for_repeats: true }
+  expect resends(:acks_all, 64, 500, [(6, :lose)], slowness) <= 6 * 64
+}
+
 test "a device that acknowledges each block at a steady pace is sent nothing twice" (
   size: OfferedSize,
   ms: PauseLength,
