@@ -25,6 +25,7 @@ type Fault = lose | repeat(ms: Delay) | delay(ms: Delay)
 type Position = Int where 0 <= it < 100
 type OfferedSize = Int where 1 <= it <= 64
 type PauseLength = Int where 0 <= it <= 900
+type PacketTime = Int where 0 <= it <= 150
 type Stride = Int where 1 <= it <= 20
 
 // A slow device pauses before it answers each block whose number is a multiple of `stride`, as if
@@ -224,6 +225,15 @@ test "a device that acknowledges each block at a steady pace is sent nothing twi
   pauses_for_repeats: Bool,
 ) {
   expect resends(:acks_all, size, 201, [], Slowness { ms, pauses_for_repeats }) == 0
+}
+
+// The file has 50 windows, so repeats that never died down would show.
+test "a device that is slow over every packet gets its file, and the repeats die down" (
+  habit: Habit,
+  size: OfferedSize,
+  ms: PacketTime,
+) {
+  expect resends(habit, size, 50 * size, [], Slowness { ms, pauses_for_repeats: true }) <= 20 * size
 }
 
 test "a device that pauses now and then is sent at most three windows twice" (
