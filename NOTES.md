@@ -8,10 +8,9 @@
 - **Is a boot that fetches several files one transfer?** It's taken to be one transfer for each
   file, since TFTP has nothing that ties requests together. So a promotion can fall between a
   device's kernel and its root file system. Parts that have to match belong in one file.
-- **Should the timeout grow for a slow device?** It's a fixed second, so a device that needs longer
-  to get through a window looks like one that lost it, and is sent it again each second. If it's as
-  slow to discard repeats, it can fall behind until it's dropped. A longer timeout would help it,
-  but would keep silent devices for longer. For now it has to ask for a smaller window.
+- **How slow may a device be?** The timeout grows enough for 150 ms a packet, which is 27 kbit/s.
+  The price is that a slow device with a window of 64 may be kept for 192 s once it goes silent,
+  where others are kept for 10 s. Serving slower ones would lengthen that.
 
 ## Rules that must always hold
 1. A device never gets a mix of two images. Every block, resent or not, comes from the release that
@@ -25,12 +24,13 @@
 
 ## Other rules
 - An acknowledgment from the middle of a window is answered once 20 ms pass without a later one. A
-  device that has paused between acknowledgments gets twice its longest pause, up to a second.
-- To learn whether a device is slow, that wait is a whole second after an acknowledgment of block 1.
-  So it is after three such answers with no acknowledgment of a whole window at once, and if that
-  second brings nothing, after 12 more, then 48, and so on.
+  device that has paused between acknowledgments gets twice its longest pause, and one that stops
+  short twice running gets twice the time that it took to answer. Neither gets more than a timeout.
+- To learn whether a device is slow, that wait is a whole timeout after an acknowledgment of block
+  1. So it is after three such answers with no acknowledgment of a whole window at once, and if that
+  wait brings nothing, after 12 more, then 48, and so on.
 - A duplicate acknowledgment never brings a resend, so if the first block of a window is lost,
-  recovery waits for the one-second timeout.
+  recovery waits for the timeout.
 - If an acknowledgment stops exactly where a resend's repeated blocks did, it's taken for the
   device's answer to those repeats, and only new blocks follow. If it did mean a loss, the timeout
   resumes just past it.

@@ -34,8 +34,9 @@ The port is 69 by default. If the machine has several addresses, give `--host` t
 use, so that replies come from it. Each transfer answers from a new port, takes two file descriptors
 and logs one line to standard error. TFTP has no authentication, so keep it on a trusted network.
 
-A window is at most 64 blocks of 512 bytes. What isn't acknowledged is sent again each second, and a
-device is dropped after 10 attempts with no progress. Uploads and text mode are refused, and other
+A window is at most 64 blocks of 512 bytes. What isn't acknowledged is sent again after a timeout,
+and a device is dropped after 10 attempts with no progress. The timeout is a second, but grows for a
+slow device, up to 300 ms for each block of its window. Uploads and text mode are refused, and other
 options are declined. NOTES.md has the finer rules.
 
 A file is read once through before the first answer, to take a checksum of each block. That takes
@@ -61,10 +62,12 @@ Of the window's decisions about what to send and when (src/window.stet and pace.
   block that it meant is taken to have arrived.
 - Every resend starts just past the last acknowledged block, and stays inside the window.
 - An acknowledgment that isn't for a block in flight changes nothing, not even a timer.
-- Without progress, bursts are a second apart, and the server gives up after the tenth.
+- Without progress, bursts are a timeout apart, and the server gives up after the tenth.
+- The timeout starts at a second. After progress it's twice the time that the device has just
+  needed, but at most 300 ms for each block of the window, and never under a second.
 - Progress starts that count again. The next burst is due at once if nothing is in flight, and
-  otherwise in 20 ms to a second. Up to that second, it's at least twice the longest pause that the
-  device has made between acknowledgments with no burst in between.
+  otherwise in 20 ms to a timeout. Up to that timeout, it's at least twice the longest pause that
+  the device has made between acknowledgments with no burst in between.
 
 Of the rest:
 - Serving never changes a file.
@@ -104,9 +107,10 @@ forgery.
     if the network has no faults.
   - If the network has faults, that device's slowness costs at most three windows more. So does a
     pause of one length every few blocks, with no faults. Both need repeats to be discarded at once.
-  - **None of this holds for a device that takes over a second to acknowledge anything new.** It's
-    sent its window again each second. If it's also slow to discard repeats, they can pile up until
-    it's dropped. Such a device needs a smaller window.
+  - A device or a link that takes up to 150 ms over every packet, repeats included, gets its file
+    for at most 20 windows of resends. With one fault, that's tested up to 75 ms.
+  - **A slower device than these may still be sent repeats until it's dropped,** as is any that needs
+    over ten seconds for its first window.
 - On the built program: curl as a client, a 70 MiB image, a crowd that asks for one of 1 GiB,
   downloads with losses while releases come and go, files overwritten in place, 500 silent devices,
   and running out of file descriptors. These scripts need Python 3.

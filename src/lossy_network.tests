@@ -236,6 +236,27 @@ test "a device that is slow over every packet gets its file, and the repeats die
   expect resends(habit, size, 50 * size, [], Slowness { ms, pauses_for_repeats: true }) <= 20 * size
 }
 
+test "a slow device that acknowledges pairs isn't sent a window for each pair" {
+  slowness = Slowness { ms: each(125, 150), pauses_for_repeats: true }
+  expect resends(:acks_pairs, 8, 400, [], slowness) <= 3 * 8
+}
+
+test "an answer to an earlier burst doesn't make a slow device look quick" {
+  slowness = Slowness { ms: 75, pauses_for_repeats: true }
+  expect resends(:reports_gaps, 64, 500, [(51, :delay(576))], slowness) <= 20 * 64
+}
+
+// A fault in the first window can double its time, so these devices are at least twice as quick.
+test "the repeats die down after a slow device's faults too" (
+  habit: Habit,
+  size: OfferedSize,
+  ms: PacketTime,
+  fault: (Position, Fault),
+) {
+  slowness = Slowness { ms: PauseLength(ms / 2), pauses_for_repeats: true }
+  expect resends(habit, size, 50 * size, [fault], slowness) <= 20 * size
+}
+
 test "a device that pauses now and then is sent at most three windows twice" (
   habit: Habit,
   size: OfferedSize,

@@ -5,7 +5,6 @@ must only panic explicitly
 
 // Waiting for a pause lets one burst answer a run of acknowledgments.
 const shortest_wait = 20ms
-const longest_wait = 1s
 
 pub type Pace {
   pub readonly longest_pause: Duration = 0s,  // of those that the device ended with no prompting
@@ -21,19 +20,32 @@ pub fn Pace.new() -> Pace {
   Pace {}
 }
 
-// `block` is the one that was acknowledged.
-pub fn Pace.wait_after(self, block: Int) -> Duration {
-  claim 20ms <= result <= 1s
-  claim result >= @longest_pause * 2 or result == 1s
+// `block` is the one that was acknowledged. If that was the first answer to a burst, `answer_time`
+// is how long it took.
+pub fn Pace.wait_after(
+  self,
+  block: Int,
+  answer_time: Duration,
+  longest_wait: Duration,
+) -> Duration {
+  proved require longest_wait >= 1s
+  claim 20ms <= result <= longest_wait
+  claim result >= @longest_pause * 2 or result == longest_wait
+  claim if @hasty_bursts > 0 { result >= answer_time * 2 or result == longest_wait }
   claim if block == 1 or @hasty_bursts == @max_hasty_bursts {
-    result == 1s
+    result == longest_wait
   } else {
-    result == 20ms or result <= @longest_pause * 2
+    result == 20ms
+      or result <= @longest_pause * 2
+      or (@hasty_bursts > 0 and result <= answer_time * 2)
   }
 
   // A device that begins with block 1 alone has either lost block 2 or acknowledges every block.
   if block == 1 or @hasty_bursts == @max_hasty_bursts { return longest_wait }
-  min(max(@longest_pause * 2, shortest_wait), longest_wait)
+
+  // One that stops short again may be slow, and then its next answer takes as long as this one.
+  pause = if @hasty_bursts > 0 { max(@longest_pause, answer_time) } else { @longest_pause }
+  min(max(pause * 2, shortest_wait), longest_wait)
 }
 
 // Records the time between two acknowledgments that made progress with no burst between them.

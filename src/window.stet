@@ -9,7 +9,11 @@ import ./packets { OfferedSize }
 // This keeps a burst to 33 KB, which a switch's buffer can be expected to hold.
 const max_size = 64
 
-const resend_timeout = 1s
+// A slow device has to work through the repeats too. If they come faster than it can, it falls ever
+// further behind. So the timeout follows the device, up to a limit that depends on its window.
+const shortest_timeout = 1s
+const longest_timeout_per_block = 300ms
+
 const max_attempts = 10
 
 type WindowSize = Int where 1 <= it <= max_size
@@ -28,8 +32,12 @@ pub type Window {
   attempts: Int = 0,  // how many bursts have gone out since `acknowledged` last moved
   due: MonotonicTime = MonotonicTime.distant_past(),  // when the next burst goes out
   progress_at: MonotonicTime = MonotonicTime.distant_past(),  // when `acknowledged` last moved
+  sent_at: MonotonicTime = MonotonicTime.distant_past(),  // when the latest burst went out
+  busy_since: MonotonicTime = MonotonicTime.distant_past(),  // when the device began this window
+  timeout: Duration = shortest_timeout,
   pace: Pace = Pace.new(),
 }
+  claim 1s <= @timeout <= max(1s, 300ms * @size)
   claim 1 <= @last_block <= Size.max_items() and 0 <= @attempts <= max_attempts
   claim -1 <= @acknowledged <= @sent <= @window_end()
   claim if @attempts > 0 { @sent == @window_end() }
@@ -40,7 +48,9 @@ pub type Window {
 pub fn Window.new(offered_size: OfferedSize?, last_block: Int) -> Window {
   require 1 <= last_block <= Size.max_items()
   claim result.last_block == last_block and result.sent == result.acknowledged <= 0
-  claim result.size == min(offered_size else 1, 64) and result.attempts == 0
+  claim result.size == min(offered_size else 1, 64)
+    and result.attempts == 0
+    and result.timeout == 1s
   claim result.acknowledged == if offered_size is none { 0 } else { -1 }
 
   size = offered_size else return Window { size: 1, last_block }
@@ -89,7 +99,15 @@ fn Window.window_end(self) -> Int {
 // slow disk doesn't use up the device's time to answer.
 pub fn Window.mark_sent(edit self, now: MonotonicTime) {
   proved require @attempts < max_attempts
-  claim @acknowledged == old @acknowledged and @attempts == old @attempts + 1 and @due == now + 1s
+  claim @acknowledged == old @acknowledged and @attempts == old @attempts + 1
+  claim @timeout == old @timeout and @due == now + @timeout
+  claim @sent_at == now
+  claim if old @attempts == 0 {
+    @busy_since == now or @busy_since == @progress_at
+  } else {
+    @busy_since == old @busy_since
+  }
+
   claim every earlier: MonotonicTime {
     if (old self).next_step(earlier) is :send(burst) { @sent == burst.last }
   }
@@ -106,11 +124,18 @@ pub fn Window.mark_sent(edit self, now: MonotonicTime) {
       and @pace.max_hasty_bursts == old @pace.max_hasty_bursts
   }
 
-  if @attempts == 0 and @acknowledged < @sent { @pace.note_hasty_burst() }
+  if @attempts == 0 and @acknowledged < @sent {
+    @pace.note_hasty_burst()
+    @busy_since = @progress_at  // A quick answer may be to the blocks that were still in flight.
+  } else if @attempts == 0 {
+    @busy_since = now
+  }
+
   @last_resent = if @acknowledged < @sent and not @is_echo() { @sent } else { none }
   @sent = @window_end()
+  @sent_at = now
   @attempts += 1
-  @due = now + resend_timeout
+  @due = now + @timeout
 }
 
 // Takes in an acknowledgment. One that isn't for a block in flight changes nothing, not even a
@@ -133,9 +158,20 @@ pub fn Window.acknowledge(edit self, number: u16, now: MonotonicTime) {
   // Progress starts the count of attempts again. The next burst follows at once if nothing is in
   // flight, and otherwise after the wait that suits the device.
   claim if @acknowledged > old @acknowledged {
+    answer_time = if old @attempts == 1 { now - old @sent_at } else { 0s }
+    wait = @pace.wait_after(@acknowledged, answer_time, @timeout)
     @attempts == 0
       and @progress_at == now
-      and @due == if @acknowledged == @sent { now } else { now + @pace.wait_after(@acknowledged) }
+      and @due == if @acknowledged == @sent { now } else { now + wait }
+  }
+
+  // Within its window's limit, a device is given twice as long as it has just needed. One that was
+  // quick goes back to a second.
+  claim if @acknowledged > old @acknowledged {
+    needed = now - old @busy_since
+    @busy_since == old @busy_since
+      and @timeout >= min(needed * 2, 300ms * @size)
+      and @timeout <= max(needed * 2, 1s)
   }
 
   // Only a pause that the device ends with no prompting makes the server slower to answer it.
@@ -146,10 +182,11 @@ pub fn Window.acknowledge(edit self, number: u16, now: MonotonicTime) {
       old @pace.longest_pause
     }
 
-  // A device that has just made progress is never given up on, nor left waiting for over a second.
+  // A device that has just made progress is never given up on, nor left waiting past the timeout.
   claim every later: MonotonicTime {
     if @acknowledged > old @acknowledged {
-      @next_step(later) is not :give_up and (later < now + 1s or @next_step(later) is not :wait(_))
+      @next_step(later) is not :give_up
+        and (later < now + @timeout or @next_step(later) is not :wait(_))
     }
   }
 
@@ -157,10 +194,18 @@ pub fn Window.acknowledge(edit self, number: u16, now: MonotonicTime) {
   prove has_number(block, number)
   if @attempts == 0 { @pace.note_pause(now - @progress_at) }
   if block == @acknowledged + @size { @pace.note_whole_window() }
+
+  // After a timeout, there's no telling which burst is being answered.
+  answer_time = if @attempts == 1 { now - @sent_at } else { 0s }
   @acknowledged = block
   @attempts = 0
   @progress_at = now
-  @due = if block == @sent { now } else { now + @pace.wait_after(block) }
+  @timeout = @timeout_after(now - @busy_since)
+  @due = if block == @sent { now } else { now + @pace.wait_after(block, answer_time, @timeout) }
+}
+
+fn Window.timeout_after(self, time_needed: Duration) -> Duration {
+  max(min(time_needed * 2, longest_timeout_per_block * @size), shortest_timeout)
 }
 
 // Finds the block with this number on the wire, among those that are sent and not acknowledged.

@@ -79,9 +79,23 @@ test "a silent device is given up on after ten attempts, and progress starts the
   var window = negotiated(4, 100)
   for second in 0..10 { expect window.send_at(1s * second) == (1, 4) }
   window.acknowledge(4, at(9.5s))
-  for second in 10..20 { expect window.send_at(1s * second) == (5, 8) }
-  expect window.next_step(at(19.5s)) == :wait(500ms)
-  expect window.next_step(at(20s)) == :give_up
+  for attempt in 0..10 { expect window.send_at(10s + 1.2s * attempt) == (5, 8) }
+  expect window.next_step(at(21.5s)) == :wait(500ms)
+  expect window.next_step(at(22s)) == :give_up
+}
+
+test "the timeout is twice what the last window took, within the limits for its size" {
+  for (size, took, timeout) in [(64, 400ms, 1s), (64, 1.6s, 3.2s), (64, 9.9s, 19.2s), (1, 5s, 1s)] {
+    var window = negotiated(OfferedSize(size), 1000)
+    _ = window.send_at(0s)
+    window.acknowledge(u16(size), at(took))
+    _ = window.send_at(took)
+    expect window.next_step(at(took)) == :wait(timeout)
+
+    window.acknowledge(u16(2 * size), at(took))
+    _ = window.send_at(took)
+    expect window.next_step(at(took)) == :wait(1s)
+  }
 }
 
 test "block numbers go on from 65,535 to 0" {
