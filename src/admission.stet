@@ -25,7 +25,7 @@ type Entry { id: u64, port: u16, repeatable: Request?, file: FileId? = none }
 
 // An address's entries are in the order of their requests.
 pub type Transfers { by_address: Map<Addr, List<Entry>> = Map(), next_id: u64 = 0 }
-  claim every _, entries in @by_address { entries.size <= max_transfers_per_address }
+  claim every _, entries in @by_address { entries.size <= 1000 }
 
 pub fn Transfers.new() -> Transfers { Transfers {} }
 
