@@ -4,13 +4,24 @@
 - **May a file have more than 65,535 blocks (32 MiB)?** RFC 1350 doesn't say. Firmware is often
   larger, so block numbers go on from 65,535 to 0, as most clients expect. The price is that a
   datagram that the network holds back for a whole 65,536 blocks looks like a new one, to the server
-  and to the device alike. Rules 2 and 4 assume that this doesn't happen.
+  and to the device alike. Rules 2 and 4 assume that this doesn't happen, though on a fast network
+  that many blocks take under a second. Refusing larger files would rule it out.
 - **Is a boot that fetches several files one transfer?** It's taken to be one transfer for each
   file, since TFTP has nothing that ties requests together. So a promotion can fall between a
   device's kernel and its root file system. Parts that have to match belong in one file.
 - **How slow may a device be?** The timeout grows enough for 150 ms a packet, which is 27 kbit/s.
   The price is that a slow device with a window of 64 may be kept for 192 s once it goes silent,
   where others are kept for 10 s. Serving slower ones would lengthen that.
+- **Should a promotion record each file's checksum?** It doesn't, and it takes any folder, even an
+  empty one. So a copy that was abandoned halfway is served as if it were whole, and so is a running
+  one where the server can't see writers (README.md). A record would catch later edits, but only a
+  list from whoever built the release could catch a bad copy.
+- **Should a duplicate acknowledgment ever bring a resend?** It never does, which is what keeps rule
+  4. So the loss of a window's first block costs a whole timeout, as does a loss just past repeated
+  blocks. Answering one duplicate for each window would be quicker, but would send more twice.
+- **Should a full server drop a silent device early?** It doesn't, so enough of them make others
+  wait ten seconds: 512 do under a memory limit of 64 MiB. Dropping those that have never answered
+  would help, but would also hit real devices when many boot at once.
 
 ## Rules that must always hold
 1. A device never gets a mix of two images. Every block, resent or not, comes from the release that
@@ -41,8 +52,9 @@
   the new transfer waits for the old one. That one is dropped as soon as it waits in vain for an
   acknowledgment. So a device that wants two files at once has to use two ports.
 - A request gets no answer if its address already has 1,000 transfers, or the server is out of file
-  descriptors. The device is expected to ask again. So rule 5 holds until silent devices use up one
-  of those, and then others wait for some to be dropped.
+  descriptors. The device is expected to ask again. Under a memory limit, there's also room for only
+  one transfer for each 128 KiB. So rule 5 holds until silent devices use up one of those, and then
+  others wait for some to be dropped.
 - A file's name is UTF-8, and may begin with one slash. A name with an empty, `.` or `..` part, or
   one that meets a symbolic link, is an access violation. A release can't be a symbolic link either.
 - With no current release, or a failing disk, a device gets error 0 and not "file not found".

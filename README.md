@@ -96,9 +96,11 @@ forgery.
 
 - That a valid request is answered and its whole file arrives, what a refusal says, how the mode and
   the options are read, and that the server keeps to the window's times.
+- That a loss in the middle of a window is mended without waiting for the timeout.
 - That a name with `..` or a link is refused, and that a transfer outlasts promotions and removals.
 - That a repeated request is ignored, and that silent devices don't hold up others.
-- That a transfer stays in the table until it ends, and makes way for a device that starts over.
+- That a transfer is in the table under the right port and file until it ends, and that it makes way
+  for a device that starts over.
 - That a promotion is all or nothing through crashes, power cuts and disk errors.
 - That resends don't snowball. The server's own loop runs against four kinds of device, with windows
   of up to 64, on a model network that loses, repeats and delays packets.
