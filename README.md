@@ -62,9 +62,9 @@ Of the window's decisions about what to send and when (src/window.stet and pace.
   block that it meant is taken to have arrived.
 - Every resend starts just past the last acknowledged block, and stays inside the window.
 - An acknowledgment that isn't for a block in flight changes nothing, not even a timer.
-- Without progress, bursts are a timeout apart, and the server gives up after the tenth.
 - The timeout starts at a second. After progress it's twice the time that the device has just
   needed, but at most 300 ms for each block of the window, and never under a second.
+- Without progress, bursts are a timeout apart, and the server gives up after the tenth.
 - Progress starts that count again. The next burst is due at once if nothing is in flight, and
   otherwise in 20 ms to a timeout. Up to that timeout, it's at least twice the longest pause that
   the device has made between acknowledgments with no burst in between.
@@ -111,8 +111,8 @@ forgery.
     pause of one length every few blocks, with no faults. Both need repeats to be discarded at once.
   - A device or a link that takes up to 150 ms over every packet, repeats included, gets its file
     for at most 20 windows of resends. With one fault, that's tested up to 75 ms.
-  - **A slower device than these may still be sent repeats until it's dropped,** as is any that needs
-    over ten seconds for its first window.
+  - **A slower device than these may still be sent repeats until it's dropped.** So is one that
+    acknowledges nothing of its first window for ten seconds.
 - On the built program: curl as a client, a 70 MiB image, a crowd that asks for one of 1 GiB,
   downloads with losses while releases come and go, files overwritten in place, 500 silent devices,
   and running out of file descriptors. These scripts need Python 3.
