@@ -77,3 +77,52 @@ test "a release is refused until the writer of its file has closed it" {
     expect_promoted("v4")
   })
 }
+
+table Place | path: Str {
+  kernel    | "k"
+  hidden    | ".config"
+  nested    | "board/r"
+  deep      | "board/rev b/r"
+  sublist   | "board/SHA256SUMS"
+}
+
+type Pause = Int where 0 <= it <= 40
+type Copy = List<(Place, Pause)> where it.size <= 6
+
+// Like `cp -r`, but with no moment between two files at which it seems to have finished.
+fn copy_slowly(files: Copy) {
+  var open_file: io.File? = none
+  for (place, pause) in files {
+    open_file = io.Folder.open_to_edit("boot/v3").open_to_write(place.path)
+    _ = tasks.sleep(1ms * pause)
+    open_file?.add(contents_of(place.path))
+  }
+}
+
+fn is_copied(files: Copy) -> Bool {
+  files.all(((place, _)) => {
+    read_file("boot/v3/{place.path}")?.size == 5000 * files.count(((other, _)) => other == place)
+  })
+}
+
+test "a release is promoted just when it has a file and its copy has ended" (
+  files: Copy,
+  delay: Pause,
+) {
+  scenarios.run(main.main, autostart: false, files: [("boot/current", "v1\n")], () => {
+    main_host().run_function(() => io.make_folders("boot/v3/board/rev b"))
+    _ = tasks.all(
+      () => main_host().run_function(() => copy_slowly(files)),
+      () => {
+        _ = tasks.sleep(1ms * delay)
+        if run_command("promote v3 --root boot").exit_code == 0 {
+          expect not files.is_empty() and is_copied(files)
+        } else {
+          expect read_file("boot/current") == "v1\n"
+        }
+      },
+    )
+
+    expect run_command("promote v3 --root boot").exit_code == if files.is_empty() { 1 } else { 0 }
+  })
+}
