@@ -32,6 +32,7 @@
 5. A device that goes silent is dropped, and doesn't hold up the others.
 6. A device can read the files of the current release and nothing else, and can change nothing.
 7. A promotion happens completely or not at all, and outlasts a restart.
+8. A refused promotion changes nothing that devices are sent.
 
 ## Other rules
 - An acknowledgment from the middle of a window is answered once 20 ms pass without a later one. A
@@ -62,6 +63,8 @@
   kept, a transfer ends when it comes to a block that has changed, and otherwise finishes.
 - A request for a file that is open for writing gets error 0. Once the writer has closed it, it's
   served as it then is.
+- A release isn't promoted if it has no regular file besides its list, if one is open for writing,
+  or if anything in it changes while `promote` is checking and syncing it.
 - An acknowledgment from anyone but the transfer's device gets error 5, and has no other effect.
 - A packet of over 1,500 bytes is ignored.
 - SIGTERM or SIGINT stops the server at once, and running transfers have to start over.

@@ -4,6 +4,7 @@ import file_details
 import io
 import unix { Metadata }
 import ./image { Image }
+import ./staging
 
 const pointer_file = "current"
 
@@ -29,7 +30,8 @@ fn is_release_name(name: Str) -> Bool {
   name is not "" | "." | ".." and not name.has('/') and not name.has('\n')
 }
 
-// Makes a staged release the current one, for the transfers that begin from now on.
+// Makes a staged release the current one, for the transfers that begin from now on. Refuses one
+// that's unfinished.
 pub fn promote(root: Path, name: Str) {
   claim never uses files except [
     files.read,
@@ -55,9 +57,12 @@ pub fn promote(root: Path, name: Str) {
   is_staged = is_release_name(name) and folder.stat(name)?.kind == :folder
   if not is_staged { fail NoSuchRelease { name } }
 
+  checked = staging.check(folder.subfolder(name))
+
   // Without this, a power cut could leave the pointer at a release whose files were never written.
   folder.sync_tree(name)
   folder.sync()
+  staging.check_unchanged(folder.subfolder(name), checked)
   folder.save(pointer_file, "{name}\n")
 }
 

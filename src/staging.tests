@@ -1,4 +1,5 @@
 // These tests run the promote command on releases that may be unfinished, beside a real server.
+import file_details
 import io
 import tasks
 import server/scenarios { CommandResult, main_host, read_file, run_command, udp_connect_to }
@@ -70,11 +71,19 @@ test "a release is refused until the writer of its file has closed it" {
       }),
       () => {
         _ = tasks.sleep(30s)
-        expect_refused("v4", "board/k is open for writing")
+        expect_refused("v4", `"board/k" is open for writing`)
       },
     )
 
     expect_promoted("v4")
+  })
+}
+
+test "a folder that can't be read doesn't keep a release from being promoted" {
+  with_server(() => {
+    write_file("boot/v2/lost+found/x", "")
+    main_host().run_function(() => file_details.chmod("boot/v2/lost+found", 0))
+    expect_promoted("v2")
   })
 }
 
