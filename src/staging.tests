@@ -1,9 +1,13 @@
 // These tests run the promote command on releases that may be unfinished, beside a real server.
+import codec
 import file_details
 import io
+import sha256
 import tasks
-import server/scenarios { CommandResult, main_host, read_file, run_command, udp_connect_to }
-import server/scenarios { write_bytes, write_file }
+import server/scenarios {
+  CommandResult, checkpoint, main_host, read_file, remove_file, run_command, udp_connect_to,
+  write_bytes, write_file,
+}
 import ./main
 
 with scenarios
@@ -26,8 +30,9 @@ fn with_server(scene: fn()) {
 }
 
 fn expect_served(release: Str) {
-  udp_connect_to(release, 8090)
-  reply = write_bytes(release, concat([[0, 1], "k\0octet\0"]), 2s).bytes()
+  device = "device-{checkpoint().at}"
+  udp_connect_to(device, 8090)
+  reply = write_bytes(device, concat([[0, 1], "k\0octet\0"]), 2s).bytes()
   expect reply == concat([[0, 3, 0, 1], contents_of("{release}/k")[..512]])
 }
 
@@ -84,6 +89,88 @@ test "a folder that can't be read doesn't keep a release from being promoted" {
     write_file("boot/v2/lost+found/x", "")
     main_host().run_function(() => file_details.chmod("boot/v2/lost+found", 0))
     expect_promoted("v2")
+  })
+}
+
+fn line_for(contents: [u8], name: Str, mode: Str = " ") -> Text {
+  "{codec.hex(sha256.sha256(contents))} {mode}{name}\n"
+}
+
+// What `sha256sum` writes for v2.
+fn whole_list(prefix: Str = "./", mode: Str = " ") -> Text {
+  ["k", "board/r"].map(name => line_for(contents_of("v2/{name}"), "{prefix}{name}", mode)).join("")
+}
+
+test "a whole release is promoted, with any form of list or with none" {
+  with_server(() => {
+    match each(0..4) {
+      // The shell makes the list before `find` runs, so it has a line for itself.
+      1 => write_file("boot/v2/SHA256SUMS", line_for("", "./SHA256SUMS") + whole_list())
+      2 => write_file("boot/v2/SHA256SUMS", whole_list(prefix: "", mode: "*"))
+      3 => write_file("boot/v2/SHA256SUMS", whole_list().trim_end())
+      else => {}
+    }
+
+    expect_promoted("v2")
+    expect_served("v2")
+  })
+}
+
+test "a release whose copy died partway is refused" {
+  with_server(() => {
+    write_file("boot/v2/SHA256SUMS", whole_list())
+    write_file("boot/v2/k", contents_of("v2/k")[..2048])
+    expect_refused("v2", "k doesn't match its checksum in SHA256SUMS")
+  })
+}
+
+test "a release with a changed byte is refused" {
+  with_server(() => {
+    write_file("boot/v2/SHA256SUMS", whole_list())
+    write_file("boot/v2/board/r", contents_of("v2/board/r")[..4999] + "x")
+    expect_refused("v2", `"board/r" doesn't match its checksum in SHA256SUMS`)
+  })
+}
+
+test "a release that lacks a listed file is refused" {
+  with_server(() => {
+    write_file("boot/v2/SHA256SUMS", whole_list())
+    remove_file("boot/v2/board/r")
+    expect_refused("v2", `"board/r" is in SHA256SUMS, but isn't a regular file of the release`)
+  })
+}
+
+test "a listed file can't be reached by a link, even to a true copy" {
+  with_server(() => {
+    write_file("boot/v2/SHA256SUMS", whole_list())
+    (moved, listed) = each(("k", "k"), ("board", `"board/r"`))
+    main_host().run_function(() => {
+      io.rename("boot/v2/{moved}", "boot/outside")
+      file_details.make_symlink("../outside", "boot/v2/{moved}")
+    })
+
+    expect_refused("v2", "{listed} is in SHA256SUMS, but isn't a regular file of the release")
+  })
+}
+
+test "a release with a file that its list leaves out is refused" {
+  with_server(() => {
+    write_file("boot/v2/SHA256SUMS", whole_list())
+    write_file("boot/v2/extra", "")
+    expect_refused("v2", "extra isn't in SHA256SUMS")
+  })
+}
+
+test "a list that is empty, is cut short or leads out of the release is refused" {
+  with_server(() => {
+    write_file("boot/v2/SHA256SUMS", "")
+    expect_refused("v2", `"board/r" isn't in SHA256SUMS`)
+
+    write_file("boot/v2/SHA256SUMS", whole_list()[..100])
+    expect_refused("v2", "line 2 of SHA256SUMS isn't a checksum and a name inside the release")
+
+    write_file("boot/v2/SHA256SUMS", whole_list() + line_for(contents_of("v1/k"), "../v1/k"))
+    expect_refused("v2", "line 3 of SHA256SUMS isn't a checksum and a name inside the release")
   })
 }
 
