@@ -222,3 +222,92 @@ test "a release is promoted just when it has a file and its copy has ended" (
     expect run_command("promote v3 --root boot").exit_code == if files.is_empty() { 1 } else { 0 }
   })
 }
+
+table Edition | contents: Str {
+  whole       | "firmware"
+  cut         | "firm"
+  altered     | "firmwarE"
+  empty       | ""
+}
+
+table Spelling | before_name: Str | is_good: Bool {
+  plain        | "  "             | true
+  binary       | " *"             | true
+  dotted       | "  ./"           | true
+  one_space    | " "              | false
+  absolute     | "  /"            | false
+  roundabout   | "  ../v3/"       | false
+}
+
+type Line { place: Place, edition: Edition, spelling: Spelling }
+
+type Change =
+  | write(Place, Edition)
+  | remove(Place)
+  | replace_by_link(Place)  // to a true copy
+  | add_line(Line)
+  | drop_line(nth: u8)
+  | list_again(Spelling)
+
+type Changes = List<Change> where it.size <= 8
+
+// The regular files of v3, and the lines of its list.
+type Model { files: Map<Place, Edition> = Map(), lines: List<Line> = [] }
+
+fn Model.is_whole(self) -> Bool {
+  not @files.is_empty()
+    and @lines.all(line => line.spelling.is_good and @files.get(line.place) == line.edition)
+    and @files.all((place, _) => @lines.any(line => line.place == place))
+}
+
+// Makes the change on the disk too.
+fn Model.apply(edit self, change: Change) {
+  top: Path = "boot/v3"
+  release = io.Folder.open_to_edit(top)
+  match change {
+    :write(place, edition) => {
+      release.remove_tree(place.path)
+      release.save(place.path, edition.contents)
+      @files[place] = edition
+    }
+    :remove(place) => if @files.swap_remove(place) is not none { release.remove(place.path) }
+    :replace_by_link(place) => if @files.swap_remove(place) is not none {
+      path = top.inside(place.path) else panic("a place is inside its release")
+      io.rename(path, "boot/{place.name}")
+      file_details.make_symlink("/here/boot/{place.name}", path)
+    }
+    :add_line(line) => @lines.push(line)
+    :drop_line(nth) => if not @lines.is_empty() { _ = @lines.remove(Int(nth) % @lines.size) }
+    :list_again(spelling) =>
+      @lines = @files.map((place, edition) => Line { place, edition, spelling })
+  }
+
+  lines = @lines.map(line => {
+    checksum = codec.hex(sha256.sha256(line.edition.contents))
+    "{checksum}{line.spelling.before_name}{line.place.path}\n"
+  })
+
+  release.save("SHA256SUMS", lines.join(""))
+}
+
+test "a release with a list is promoted just when it matches, whatever happens to either" (
+  changes: Changes,
+) {
+  scenarios.run(main.main, autostart: false, () => {
+    var model = Model {}
+    main_host().run_function(() => {
+      io.make_folders("boot/v3/board/rev b")
+      for change in [Change.write(:kernel, :whole), :write(:deep, :whole), :list_again(:plain)] {
+        model.apply(change)
+      }
+    })
+
+    for change in changes {
+      write_file("boot/current", "v1\n")
+      main_host().run_function(() => model.apply(change))
+      exit_code = run_command("promote v3 --root boot").exit_code
+      expect exit_code == if model.is_whole() { 0 } else { 1 }
+      expect read_file("boot/current") == if model.is_whole() { "v3\n" } else { "v1\n" }
+    }
+  })
+}
