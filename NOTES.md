@@ -12,10 +12,6 @@
 - **How slow may a device be?** The timeout grows enough for 150 ms a packet, which is 27 kbit/s.
   The price is that a slow device with a window of 64 may be kept for 192 s once it goes silent,
   where others are kept for 10 s. Serving slower ones would lengthen that.
-- **Should a promotion record each file's checksum?** It doesn't, and it takes any folder, even an
-  empty one. So a copy that was abandoned halfway is served as if it were whole, and so is a running
-  one where the server can't see writers (README.md). A record would catch later edits, but only a
-  list from whoever built the release could catch a bad copy.
 - **Should a duplicate acknowledgment ever bring a resend?** It never does, which is what keeps rule
   4. So the loss of a window's first block costs a whole timeout, as does a loss just past repeated
   blocks. Answering one duplicate for each window would be quicker, but would send more twice.
@@ -33,6 +29,7 @@
 6. A device can read the files of the current release and nothing else, and can change nothing.
 7. A promotion happens completely or not at all, and outlasts a restart.
 8. A refused promotion changes nothing that devices are sent.
+9. A release with a list becomes current only if its files matched that list.
 
 ## Other rules
 - An acknowledgment from the middle of a window is answered once 20 ms pass without a later one. A
@@ -65,6 +62,13 @@
   served as it then is.
 - A release isn't promoted if it has no regular file besides its list, if one is open for writing,
   or if anything in it changes while `promote` is checking and syncing it.
+- A line of a list has 64 hex digits in either case, a space, a space or `*`, and a name, which may
+  begin with `./`. Any other line is bad, even an empty one, and so is a name with another empty,
+  `.` or `..` part. The last line needn't be ended. A line for the list itself is ignored, and a file
+  that's listed twice has to match both lines.
+- A list has to be a regular file that can be read, and so does each file that it names, reached by
+  no link. Links, pipes and folders needn't be listed. A folder that the user can't read is refused
+  only in a release with a list.
 - An acknowledgment from anyone but the transfer's device gets error 5, and has no other effect.
 - A packet of over 1,500 bytes is ignored.
 - SIGTERM or SIGINT stops the server at once, and running transfers have to start over.

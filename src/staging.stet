@@ -1,13 +1,19 @@
 // Tells whether a staged release is finished, as far as its folder can show.
 import io
-
-const list_file = "SHA256SUMS"
+import sha256
+import ./sums
 
 // All that's in a release at any depth, by its name from the top. No link is followed.
 pub type Survey = Map<Text, io.Stat>
 
 // Why a release can't be promoted.
-pub type Unfinished = no_files | being_written(name: Text) | changed(name: Text)
+pub type Unfinished =
+  | no_files
+  | being_written(name: Text)
+  | changed(name: Text)
+  | unlisted(name: Text)
+  | missing(name: Text)
+  | mismatched(name: Text)
 
 Unfinished is Shown {
   fn text(self) -> LogLine {
@@ -15,6 +21,9 @@ Unfinished is Shown {
       :no_files => "the release has no files"
       :being_written(name) => "{name} is open for writing"
       :changed(name) => "{name} changed while the release was being checked"
+      :unlisted(name) => "{name} isn't in {sums.file_name}"
+      :missing(name) => "{name} is in {sums.file_name}, but isn't a regular file of the release"
+      :mismatched(name) => "{name} doesn't match its checksum in {sums.file_name}"
     }
   }
 }
@@ -23,6 +32,7 @@ Unfinished is Shown {
 pub fn check(release: io.Folder) -> Survey {
   found = survey(release)
   if not found.any((name, stat) => is_payload(name, stat)) { fail Unfinished.no_files }
+  if found.has(sums.file_name) { check_list(release, found) }
   found
 }
 
@@ -36,9 +46,13 @@ pub fn check_unchanged(release: io.Folder, checked: Survey) {
 
 // Fails if a file is known to have a writer.
 fn survey(release: io.Folder) -> Survey {
-  // A folder that this user may not read, such as lost+found, shows no files and no writers.
-  entries =
-    release.walk(enter: _ => true, on_failure: (_, e) => if e.reason is not :denied { fail e })
+  // A folder that this user may not read, such as lost+found, is passed over, unless there's a list
+  // that would have to name its files.
+  has_list = release.stat(sums.file_name) is not none
+  entries = release.walk(
+    enter: _ => true,
+    on_failure: (_, e) => if has_list or e.reason is not :denied { fail e },
+  )
   found = Map.of(entries, entry => (entry.name, entry.stat))
   for name, stat in found {
     if stat.kind is :file and release.is_open_for_writing(name) == true {
@@ -49,4 +63,27 @@ fn survey(release: io.Folder) -> Survey {
   found
 }
 
-fn is_payload(name: Str, stat: io.Stat) -> Bool { stat.kind is :file and name != list_file }
+fn check_list(release: io.Folder, found: Survey) {
+  // This read refuses a list that isn't a regular file.
+  lines = sums.parse(release.read(sums.file_name))
+  listed = Set.of(lines.map(line => line.name))
+  for name, stat in found {
+    if is_payload(name, stat) and not listed.has(name) { fail Unfinished.unlisted(name) }
+  }
+
+  for line in lines {
+    if line.name == sums.file_name { continue }
+    if found.get(line.name)?.kind != :file { fail Unfinished.missing(line.name) }
+    if checksum_of(release.open(line.name)) != line.checksum {
+      fail Unfinished.mismatched(line.name)
+    }
+  }
+}
+
+fn checksum_of(file: io.File) -> [u8; 32] {
+  var hash = sha256.Sha256.new()
+  file.read_with(f: chunk => hash.add(chunk))
+  hash.digest()
+}
+
+fn is_payload(name: Str, stat: io.Stat) -> Bool { stat.kind is :file and name != sums.file_name }

@@ -5,8 +5,8 @@ import io
 import sha256
 import tasks
 import server/scenarios {
-  CommandResult, checkpoint, main_host, read_file, remove_file, run_command, udp_connect_to,
-  write_bytes, write_file,
+  CommandResult, checkpoint, main_host, read_file, remove_file, run_command, set_disk_fault,
+  udp_connect_to, write_bytes, write_file,
 }
 import ./main
 
@@ -84,10 +84,13 @@ test "a release is refused until the writer of its file has closed it" {
   })
 }
 
-test "a folder that can't be read doesn't keep a release from being promoted" {
+test "a folder that can't be read only keeps a release from being promoted if it has a list" {
   with_server(() => {
     write_file("boot/v2/lost+found/x", "")
     main_host().run_function(() => file_details.chmod("boot/v2/lost+found", 0))
+    write_file("boot/v2/SHA256SUMS", whole_list())
+    expect_refused("v2", `"boot/v2/lost+found": access is denied`)
+    remove_file("boot/v2/SHA256SUMS")
     expect_promoted("v2")
   })
 }
@@ -120,7 +123,7 @@ test "a release whose copy died partway is refused" {
   with_server(() => {
     write_file("boot/v2/SHA256SUMS", whole_list())
     write_file("boot/v2/k", contents_of("v2/k")[..2048])
-    expect_refused("v2", "k doesn't match its checksum in SHA256SUMS")
+    expect_refused("v2", `"k" doesn't match its checksum in SHA256SUMS`)
   })
 }
 
@@ -143,7 +146,7 @@ test "a release that lacks a listed file is refused" {
 test "a listed file can't be reached by a link, even to a true copy" {
   with_server(() => {
     write_file("boot/v2/SHA256SUMS", whole_list())
-    (moved, listed) = each(("k", "k"), ("board", `"board/r"`))
+    (moved, listed) = each(("k", `"k"`), ("board", `"board/r"`))
     main_host().run_function(() => {
       io.rename("boot/v2/{moved}", "boot/outside")
       file_details.make_symlink("../outside", "boot/v2/{moved}")
@@ -157,7 +160,7 @@ test "a release with a file that its list leaves out is refused" {
   with_server(() => {
     write_file("boot/v2/SHA256SUMS", whole_list())
     write_file("boot/v2/extra", "")
-    expect_refused("v2", "extra isn't in SHA256SUMS")
+    expect_refused("v2", `"extra" isn't in SHA256SUMS`)
   })
 }
 
@@ -171,6 +174,47 @@ test "a list that is empty, is cut short or leads out of the release is refused"
 
     write_file("boot/v2/SHA256SUMS", whole_list() + line_for(contents_of("v1/k"), "../v1/k"))
     expect_refused("v2", "line 3 of SHA256SUMS isn't a checksum and a name inside the release")
+  })
+}
+
+test "a list that can't be read, or isn't a regular file, is refused" {
+  with_server(() => {
+    list: Path = "boot/v2/SHA256SUMS"
+    write_file("boot/true-list", whole_list())
+    kind = each(0..5)
+    main_host().run_function(() => match kind {
+      0 => file_details.make_symlink("../true-list", list)
+      1 => file_details.make_symlink("nowhere", list)
+      2 => io.make_folders(list)
+      3 => file_details.make_pipe(list, 0o644)
+      else => {
+        io.rename("boot/true-list", list)
+        file_details.chmod(list, 0)
+      }
+    })
+
+    refusal = run_command("promote v2 --root boot")
+    expect refusal.exit_code == 1 and refusal.stderr.contains("boot/v2/SHA256SUMS")
+    expect_served("v1")
+  })
+}
+
+test "a file that changes after its checksum was taken keeps its release from being promoted" {
+  with_server(() => {
+    write_file("boot/v2/SHA256SUMS", whole_list())
+    set_disk_fault(:slow(1s))
+    change = each(0..3)
+    _ = tasks.all(
+      () => expect_refused("v2", `"k" changed while the release was being checked`),
+      () => {
+        _ = tasks.sleep(500ms)
+        match change {
+          0 => write_file("boot/v2/k", "x")
+          1 => write_file("boot/v2/k", contents_of("v1/k"))
+          else => remove_file("boot/v2/k")
+        }
+      },
+    )
   })
 }
 
@@ -273,8 +317,8 @@ fn Model.apply(edit self, change: Change) {
     :remove(place) => if @files.swap_remove(place) is not none { release.remove(place.path) }
     :replace_by_link(place) => if @files.swap_remove(place) is not none {
       path = top.inside(place.path) else panic("a place is inside its release")
-      io.rename(path, "boot/{place.name}")
-      file_details.make_symlink("/here/boot/{place.name}", path)
+      io.rename(path, "boot/outside")
+      file_details.make_symlink("/here/boot/outside", path)
     }
     :add_line(line) => @lines.push(line)
     :drop_line(nth) => if not @lines.is_empty() { _ = @lines.remove(Int(nth) % @lines.size) }
