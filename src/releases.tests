@@ -23,10 +23,17 @@ test "a promotion names the release in the pointer file" {
   })
 }
 
+test "a name may end with a slash, as a shell completes it" {
+  with_releases(() => {
+    expect run_command("promote v2/ --root boot") == CommandResult { stdout: "promoted v2\n" }
+    expect read_file("boot/current") == "v2\n"
+  })
+}
+
 test "only a folder that is directly in the root can be promoted" {
   with_releases(() => {
     main_host().run_function(() => file_details.make_symlink("v2", "boot/link"))
-    for name in ["v3", "current", ".", "..", "v2/board", "../boot/v2", "link"] {
+    for name in ["v3", "current", ".", "..", "v2/board", "../boot/v2", "link", "/", "/v2"] {
       expect run_command("promote {name} --root boot") == CommandResult {
         exit_code: 1,
         stderr: "bootserver: the root has no folder named {name}\n",
