@@ -1,7 +1,7 @@
 // These tests run the promote command on a simulated disk.
 import file_details
 import server/scenarios { CommandResult, check_all_or_nothing, main_host, power_loss, read_file }
-import server/scenarios { run_command }
+import server/scenarios { run_command, write_file }
 import ./main
 
 with scenarios
@@ -41,6 +41,20 @@ test "only a folder that is directly in the root can be promoted" {
 
       expect read_file("boot/current") == "v1\n"
     }
+  })
+}
+
+test "slashes at the end of a name change nothing, whether it's promoted or refused" {
+  with_releases(() => {
+    main_host().run_function(() => file_details.make_symlink("v2", "boot/link"))
+    name = each("v2", "v3", "current", ".", "..", "v2/board", "/v2", "link", "/")
+    slashes = "/".repeat(each(1..=3))
+    outcome = run_command("promote {name}{slashes} --root boot")
+    pointer = read_file("boot/current")
+
+    write_file("boot/current", "v1\n")
+    expect outcome == run_command("promote {name} --root boot")
+    expect pointer == read_file("boot/current")
   })
 }
 
