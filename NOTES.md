@@ -60,6 +60,7 @@
   kept, a transfer ends when it comes to a block that has changed, and otherwise finishes.
 - A request for a file that is open for writing gets error 0. Once the writer has closed it, it's
   served as it then is.
+- Slashes at the end of a release's name are ignored.
 - A release isn't promoted if it has no regular file besides its list, if one is open for writing,
   or if anything in it changes while `promote` is checking and syncing it.
 - A line of a list has 64 hex digits in either case, a space, a space or `*`, and a name, which may

@@ -28,7 +28,7 @@ fn main() -> u8 {
   command = cli.read<Command>("bootserver") catch e { return cli.report(e) }
   match command {
     :serve(options) => serve(options.host, options.port, options.root.path())
-    :promote(release, options) => promote(options.root.path(), release)
+    :promote(release, options) => promote(options.root.path(), without_end_slashes(release))
   }
 }
 
@@ -53,4 +53,10 @@ fn promote(root: Path, release: Str) -> u8 {
   releases.promote(root, release) catch e { return io.report(1, "bootserver: {e}") }
   Console.line("promoted {release}")
   0
+}
+
+// A shell completes a folder's name with a slash. A name that has nothing else stays "/".
+fn without_end_slashes(name: Str) -> Str {
+  bare = name.trim_end_chars("/")
+  if bare.is_empty() { name.first_bytes(1) } else { bare }
 }
