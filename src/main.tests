@@ -264,6 +264,27 @@ test "a device that starts over after a promotion isn't sent both releases at on
   })
 }
 
+test "a device that starts over doesn't wait behind another that did so first" {
+  with_server(() => {
+    for device in ["x", "y"] {
+      _ = begin(device, read_request("fw"))
+      expect send(device, ack(1)) == block("v1", 2)
+      _ = tasks.sleep(200ms)
+    }
+
+    // X's old transfer is the first to end, whichever of them has waited longer.
+    run_promote("v2")
+    devices = each(["y", "x"], ["x", "y"])
+    _ = tasks.map_index(2, i => {
+      _ = tasks.sleep(50ms * i)
+      udp_connect_to(devices[i], server_port)
+      expect send(devices[i], read_request("fw"), limit: 1500ms) == block("v2", 1)
+      for _ in 1..10 { expect receive(devices[i], 1100ms) == block("v2", 1) }
+      expect receive(devices[i], 20s).is_empty()
+    })
+  })
+}
+
 test "a request that the network repeats after a promotion leaves the running transfer alone" {
   with_server(() => {
     (port, _) = begin("a", read_request("fw"))
@@ -436,6 +457,23 @@ test "a file isn't served until its writer has finished, wherever and however lo
 
     expect begin("b", read_request("fw")).1 == block("v2", 1)
     finish("b", "v2", 1)
+  })
+}
+
+test "a user who can't tell about writers can still serve a file, and promote a release" {
+  with_server(() => {
+    main_host().run_function(() => {
+      file_details.chown("boot/v1/fw", 7, none)
+      file_details.chown("boot/v2/fw", 7, none)
+    })
+
+    main_host().edit_disk(disk => disk.user = 1000)
+    expect main_host().run_function(() => io.is_open_for_writing("boot/v1/fw")) is none
+
+    expect begin("a", read_request("fw")).1 == block("v1", 1)
+    finish("a", "v1", 1)
+    run_promote("v2")
+    expect ask("b", read_request("fw")) == block("v2", 1)
   })
 }
 
