@@ -1,6 +1,7 @@
 // These tests run the real main on a simulated network, disk and clock. They spell packets out by
 // hand, so that they share no mistake with the server.
 import file_details
+import sim
 import system
 import server/scenarios {
   checkpoint, main_host, power_loss, remove_file, run_command, send_sigterm, set_disk_fault, start,
@@ -457,6 +458,32 @@ test "a file isn't served until its writer has finished, wherever and however lo
 
     expect begin("b", read_request("fw")).1 == block("v2", 1)
     finish("b", "v2", 1)
+  })
+}
+
+// Writes over the first half of a firmware of 400 bytes, and keeps it open.
+fn begin_rewrite(letter: u8) -> io.File {
+  file = io.open_to_write("boot/v1/fw")
+  file.write_at(0, [letter; 200])
+  file
+}
+
+test "a file isn't served half written, wherever its writer comes among a request's steps" {
+  with_server(() => {
+    write_file("boot/v1/fw", ['A'; 400])
+    _ = tasks.sleep(1s)
+
+    step = each(1..=40)
+    (reply, writer) = sim.pause_at_file_operation(
+      step,
+      1s,
+      () => ask("a", read_request("fw")),
+      _ => main_host().run_function(() => begin_rewrite('B')),
+    )
+
+    is_whole = reply == concat([[0, 3, 0, 1], ['A'; 400]])
+    expect is_whole or (writer is not none and error_code(reply) == 0)
+    if step == 40 { expect writer is none }  // So no step was left out.
   })
 }
 
