@@ -461,24 +461,24 @@ test "a file isn't served until its writer has finished, wherever and however lo
   })
 }
 
-// Writes over the first half of a firmware of 400 bytes, and keeps it open.
-fn begin_rewrite(letter: u8) -> io.File {
-  file = io.open_to_write("boot/v1/fw")
-  file.write_at(0, [letter; 200])
-  file
-}
-
 test "a file isn't served half written, wherever its writer comes among a request's steps" {
   with_server(() => {
+    // A write that comes soon enough after this one doesn't move the file's time.
     write_file("boot/v1/fw", ['A'; 400])
-    _ = tasks.sleep(1s)
+    _ = tasks.sleep(each(0s, 200us, 5ms, 19ms, 20ms, 1s))
 
     step = each(1..=40)
+    stall = each(0s, 25ms)  // how long the server is then held up
     (reply, writer) = sim.pause_at_file_operation(
       step,
       1s,
       () => ask("a", read_request("fw")),
-      _ => main_host().run_function(() => begin_rewrite('B')),
+      _ => main_host().run_function(() => {
+        file = io.open_to_write("boot/v1/fw")
+        file.write_at(0, ['B'; 200])
+        _ = tasks.sleep(stall)
+        file  // It stays open.
+      }),
     )
 
     is_whole = reply == concat([[0, 3, 0, 1], ['A'; 400]])
