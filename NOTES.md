@@ -59,7 +59,7 @@
 - Changing a file's size or modification time ends the transfers that are reading it. If both are
   kept, a transfer ends when it comes to a block that has changed, and otherwise finishes.
 - A request for a file that is open for writing gets error 0. Once the writer has closed it, it's
-  served as it then is.
+  served as it then is. If the file's time is within 20 ms of now, the answer waits for 20 ms.
 - Slashes at the end of a release's name are ignored.
 - A release isn't promoted if it has no regular file besides its list, if one is open for writing,
   or if anything in it changes while `promote` is checking and syncing it.

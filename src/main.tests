@@ -461,23 +461,23 @@ test "a file isn't served until its writer has finished, wherever and however lo
   })
 }
 
-test "a file isn't served half written, wherever its writer comes among a request's steps" {
+// Before each of a request's file operations in turn, a writer opens a file of this age, writes
+// over half of it and keeps it open. The server stays paused until `meanwhile` returns.
+fn expect_no_mix(age: Duration, meanwhile: fn(io.File)) {
   with_server(() => {
-    // A write that comes soon enough after this one doesn't move the file's time.
     write_file("boot/v1/fw", ['A'; 400])
-    _ = tasks.sleep(each(0s, 200us, 5ms, 19ms, 20ms, 1s))
-
+    _ = tasks.sleep(age)
+    udp_connect_to("a", server_port)
     step = each(1..=40)
-    stall = each(0s, 25ms)  // how long the server is then held up
     (reply, writer) = sim.pause_at_file_operation(
       step,
       1s,
-      () => ask("a", read_request("fw")),
+      () => send("a", read_request("fw"), limit: 75ms),
       _ => main_host().run_function(() => {
         file = io.open_to_write("boot/v1/fw")
         file.write_at(0, ['B'; 200])
-        _ = tasks.sleep(stall)
-        file  // It stays open.
+        meanwhile(file)
+        file
       }),
     )
 
@@ -487,8 +487,40 @@ test "a file isn't served half written, wherever its writer comes among a reques
   })
 }
 
+test "a file isn't served half written, wherever its writer comes among a request's steps" {
+  // A write that comes soon enough after the last one doesn't move the file's time.
+  age = each(0s, 200us, 5ms, 19ms, 20ms, 1s)
+  stall = each(0s, 25ms)
+  expect_no_mix(age, _ => { _ = tasks.sleep(stall) })
+}
+
+test "a file isn't served half written from a disk that rounds its new time down" {
+  expect_no_mix(2s, file => {
+    file_details.set_metadata(file, modified: system.FileTime.of(Clock.now() - 500ms))
+  })
+}
+
+test "a request only waits for a file whose time is about now" {
+  with_server(() => {
+    age = each(0s, 1s, -1s, -24h * 36_500)
+    main_host().run_function(() => {
+      modified = system.FileTime.of(Clock.now() - age)
+      file_details.set_metadata(io.open_to_write("boot/v1/fw"), modified: modified)
+    })
+
+    udp_connect_to("a", server_port)
+    early = send("a", read_request("fw"), limit: 19ms)
+    if age == 0s {
+      expect early.is_empty() and receive("a", 19ms) == block("v1", 1)
+    } else {
+      expect early == block("v1", 1)
+    }
+  })
+}
+
 test "a user who can't tell about writers can still serve a file, and promote a release" {
   with_server(() => {
+    write_file("boot/v1/fw", firmware("v1"))  // A new file is tested for a writer twice.
     main_host().run_function(() => {
       file_details.chown("boot/v1/fw", 7, none)
       file_details.chown("boot/v2/fw", 7, none)

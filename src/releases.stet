@@ -2,11 +2,17 @@
 // current one.
 import file_details
 import io
+import system { FileTime }
+import tasks
 import unix { Metadata }
 import ./image { Image }
 import ./staging
 
 const pointer_file = "current"
+
+// Two writes that are closer than this may leave a file with the same time. It's twice the longest
+// tick of Linux's clock.
+const disk_tick = 20ms
 
 pub data NoSuchRelease { name: Text }
 
@@ -84,12 +90,15 @@ pub fn open_current(root: Path, file_name: Str) -> Image {
   // start to remove this one. So what's found only counts if the pointer still says the same.
   loop {
     release = current_name(root)
-    (file, metadata) = open_in(root, release, file_name) catch e {
+    opened_at = Clock.now()
+    (file, metadata, folder) = open_in(root, release, file_name) catch e {
       if current_name(root) == release { fail e }
       continue
     }
 
-    if current_name(root) == release { return Image.new(release, file, metadata) }
+    if current_name(root) != release { continue }
+    wait_until_settled(folder, file_name, metadata.modified, opened_at)
+    return Image.new(release, file, metadata)
   }
 }
 
@@ -106,23 +115,44 @@ fn current_name(root: Path) -> Text fails NoCurrentRelease {
   }
 }
 
-fn open_in(root: Path, release: Str, file_name: Str) -> (io.File, Metadata) {
+fn open_in(root: Path, release: Str, file_name: Str) -> (io.File, Metadata, io.Folder) {
   claim if succeeds { was_opened_in(root, release, file_name, result.0) }
+
+  // The state that a transfer holds its file to is from before the test for a writer.
+  claim file_details.metadata_of.calls.size <= 1
+  claim before io.Folder.is_open_for_writing(_, _) { file_details.metadata_of returned _ }
 
   folder = io.Folder.open_to_read(root).subfolder(release) catch cause {
     fail NoCurrentRelease { cause }
   }
 
-  // Many devices begin a name with a slash, by which they mean the top of what's served.
-  path = file_name.trim_prefix("/")
+  path = path_of(file_name)
   file = folder.open(path)
 
   // A writer that has paused changes nothing for a transfer to notice. The metadata is read first,
   // so that one who opens the file after this test is noticed by its size or its time.
   metadata = file_details.metadata_of(file)
   if folder.is_open_for_writing(path) == true { fail file.error(:busy) }
-  (file, metadata)
+  (file, metadata, folder)
 }
+
+// If a file had only just been written when it was opened, its next write may not move its time. So
+// it's tested for a writer again, once any write would.
+fn wait_until_settled(
+  take folder: io.Folder,
+  file_name: Str,
+  modified: FileTime,
+  opened_at: Moment,
+) {
+  if FileTime.of(opened_at - disk_tick) < modified < FileTime.of(Clock.now() + disk_tick) {
+    _ = tasks.sleep(disk_tick)
+    path = path_of(file_name)
+    if folder.is_open_for_writing(path) == true { fail folder.error(path, :busy) }
+  }
+}
+
+// Many devices begin a name with a slash, by which they mean the top of what's served.
+fn path_of(file_name: Str) -> Str { file_name.trim_prefix("/") }
 
 // The latest reading of the root's pointer file gave this release's name.
 pub spec fn is_named_current(root: Path, release: Str) -> Bool {
