@@ -59,6 +59,17 @@ pub fn promote(root: Path, name: Str) {
       and io.Folder.sync(folder, "") returned _
   }
 
+  // That release has passed its checks, and was found to be the same once it had been synced.
+  claim before io.Folder.save(folder, _, _, _, _) {
+    any staging.check(release) returned checked {
+      is_subfolder(folder, name, release) and after io.Folder.sync_tree(_, _) returned _ {
+        any staging.check_unchanged(again, survey) returned _ {
+          is_subfolder(folder, name, again) and identical(survey, checked)
+        }
+      }
+    }
+  }
+
   folder = io.Folder.open_to_edit(root)
   is_staged = is_release_name(name) and folder.stat(name)?.kind == :folder
   if not is_staged { fail NoSuchRelease { name } }
@@ -175,4 +186,10 @@ pub spec fn was_opened_in(root: Path, release: Str, file_name: Str, file: io.Fil
 
 spec fn is_root(root: Path, folder: io.Folder) -> Bool {
   any io.Folder.open_to_read(path) returned opened { path == root and identical(opened, folder) }
+}
+
+spec fn is_subfolder(top: io.Folder, name: Str, folder: io.Folder) -> Bool {
+  any io.Folder.subfolder(parent, path) returned opened {
+    identical(parent, top) and path == name and identical(opened, folder)
+  }
 }

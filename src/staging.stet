@@ -30,6 +30,12 @@ Unfinished is Shown {
 
 // Returns what it found, for `check_unchanged`.
 pub fn check(release: io.Folder) -> Survey {
+  claim if succeeds {
+    any name, stat in result { stat.kind is :file and name != "SHA256SUMS" }
+  }
+
+  claim if succeeds and result.has("SHA256SUMS") { matches_list(release, result) }
+
   found = survey(release)
   if not found.any((name, stat) => is_payload(name, stat)) { fail Unfinished.no_files }
   if found.has(sums.file_name) { check_list(release, found) }
@@ -64,6 +70,8 @@ fn survey(release: io.Folder) -> Survey {
 }
 
 fn check_list(release: io.Folder, found: Survey) {
+  claim if succeeds { matches_list(release, found) }
+
   // This read refuses a list that isn't a regular file.
   lines = sums.parse(release.read(sums.file_name))
   listed = Set.of(lines.map(line => line.name))
@@ -71,13 +79,28 @@ fn check_list(release: io.Folder, found: Survey) {
     if is_payload(name, stat) and not listed.has(name) { fail Unfinished.unlisted(name) }
   }
 
-  for line in lines {
+  prove lists_every_file(lines, found)
+  for at, line in lines {
+    invariant every done in lines[..at] { was_checked(release, done) }
+
     if line.name == sums.file_name { continue }
     if found.get(line.name)?.kind != :file { fail Unfinished.missing(line.name) }
-    if checksum_of(release.open(line.name)) != line.checksum {
-      fail Unfinished.mismatched(line.name)
+    check_file(release, line)
+  }
+}
+
+fn check_file(release: io.Folder, line: sums.Line) {
+  claim if succeeds {
+    any io.Folder.open(folder, name) returned file {
+      identical(folder, release)
+        and name == line.name
+        and any checksum_of(hashed) returned checksum {
+          identical(hashed, file) and checksum == line.checksum
+        }
     }
   }
+
+  if checksum_of(release.open(line.name)) != line.checksum { fail Unfinished.mismatched(line.name) }
 }
 
 fn checksum_of(file: io.File) -> [u8; 32] {
@@ -87,3 +110,22 @@ fn checksum_of(file: io.File) -> [u8; 32] {
 }
 
 fn is_payload(name: Str, stat: io.Stat) -> Bool { stat.kind is :file and name != sums.file_name }
+
+spec fn matches_list(release: io.Folder, found: Survey) -> Bool {
+  any sums.parse(_) returned lines {
+    lists_every_file(lines, found) and every line in lines { was_checked(release, line) }
+  }
+}
+
+spec fn lists_every_file(lines: [sums.Line], found: Survey) -> Bool {
+  every name, stat in found {
+    if stat.kind is :file and name != "SHA256SUMS" {
+      any line in lines { line.name == name }
+    }
+  }
+}
+
+spec fn was_checked(release: io.Folder, line: sums.Line) -> Bool {
+  line.name == "SHA256SUMS"
+    or any check_file(folder, checked) returned _ { identical(folder, release) and checked == line }
+}
