@@ -18,12 +18,12 @@ BadLine is Shown {
 }
 
 pub fn parse(list: [u8]) -> List<Line> {
-  var rows = list.split('\n').list()
-  if rows.last()?.size == 0 { _ = rows.pop() }  // Nothing follows the last line's end.
+  if list.is_empty() { return [] }
 
   var lines = List<Line>()
-  for i, row in rows {
-    lines.push(parse_line(row) else fail BadLine { number: i + 1 })
+  for row in (list.strip_suffix("\n") else list).split('\n') {
+    line = parse_line(row) else fail BadLine { number: lines.size + 1 }
+    lines.push(line)
   }
 
   lines
