@@ -1,23 +1,9 @@
 # Notes
 
 ## Open questions
-- **May a file have more than 65,535 blocks (32 MiB)?** RFC 1350 doesn't say. Firmware is often
-  larger, so block numbers go on from 65,535 to 0, as most clients expect. The price is that a
-  datagram that the network holds back for a whole 65,536 blocks looks like a new one, to the server
-  and to the device alike. Rules 2 and 4 assume that this doesn't happen, though on a fast network
-  that many blocks take under a second. Refusing larger files would rule it out.
-- **Is a boot that fetches several files one transfer?** It's taken to be one transfer for each
-  file, since TFTP has nothing that ties requests together. So a promotion can fall between a
-  device's kernel and its root file system. Parts that have to match belong in one file.
-- **How slow may a device be?** The timeout grows enough for 150 ms a packet, which is 27 kbit/s.
-  The price is that a slow device with a window of 64 may be kept for 192 s once it goes silent,
-  where others are kept for 10 s. Serving slower ones would lengthen that.
-- **Should a duplicate acknowledgment ever bring a resend?** It never does, which is what keeps rule
-  4. So the loss of a window's first block costs a whole timeout, as does a loss just past repeated
-  blocks. Answering one duplicate for each window would be quicker, but would send more twice.
-- **Should a full server drop a silent device early?** It doesn't, so enough of them make others
-  wait ten seconds: 512 do under a memory limit of 64 MiB. Dropping those that have never answered
-  would help, but would also hit real devices when many boot at once.
+- **May a listed name have a backslash or a line break in it?** `sha256sum` begins such a line with
+  a backslash, which makes it a bad line. So a release with such a name is refused with the list
+  that `sha256sum` writes for it.
 
 ## Rules that must always hold
 1. A device never gets a mix of two images. Every block, resent or not, comes from the release that
@@ -30,6 +16,8 @@
 7. A promotion happens completely or not at all, and outlasts a restart.
 8. A refused promotion changes nothing that devices are sent.
 9. A release with a list becomes current only if its files matched that list.
+
+Rules 2 and 4 assume that the network holds no datagram back for a whole 65,536 blocks.
 
 ## Other rules
 - An acknowledgment from the middle of a window is answered once 20 ms pass without a later one. A
@@ -61,8 +49,8 @@
 - A request for a file that is open for writing gets error 0. Once the writer has closed it, it's
   served as it then is. If the file's time is within 20 ms of now, the answer waits for 20 ms.
 - Slashes at the end of a release's name are ignored.
-- A release isn't promoted if it has no regular file besides its list, if one is open for writing,
-  or if anything in it changes while `promote` is checking and syncing it.
+- A release isn't promoted if anything in it comes, goes, or changes its size or modification time
+  while `promote` is checking and syncing it.
 - A line of a list has 64 hex digits in either case, a space, a space or `*`, and a name, which may
   begin with `./`. Any other line is bad, even an empty one, and so is a name with another empty,
   `.` or `..` part. The last line needn't be ended. A line for the list itself is ignored, and a file

@@ -24,9 +24,9 @@ began with.
 `stet release` writes a build to ship, in out/.
 
 - **Stage** a release as a folder in the root. Once it's promoted, don't edit it, but stage another.
-- **Promote** it with `promote`, whether or not the server is running. That syncs the release to
-  disk, and then saves its name in the file `current`, which the server reads at each request. To
-  roll back, promote the old one.
+- **Promote** it with `promote`, whether or not the server is running. That checks the release, syncs
+  it to disk, and then saves its name in the file `current`, which the server reads at each request.
+  To roll back, promote the old one.
 - **Remove** any release but the current one whenever you like. Transfers that are using it finish,
   since each holds its file open. (That takes a local disk. On NFS, they may fail.)
 
@@ -39,9 +39,35 @@ and a device is dropped after 10 attempts with no progress. The timeout is a sec
 slow device, up to 300 ms for each block of its window. Uploads and text mode are refused, and other
 options are declined. NOTES.md has the finer rules.
 
+Block numbers go on from 65,535 to 0, so a file of 65,535 full blocks (32 MiB less 512 bytes) or more
+needs a client that does the same. A datagram that the network holds back for a whole 65,536 blocks
+can't be told from a new one.
+
+Each file of a boot is a transfer of its own, so a promotion can fall between a device's kernel and
+its root file system. Parts that have to match belong in one file.
+
 A file is read once through before the first answer, to take a checksum of each block. That takes
 about 0.2 s for 512 MiB that's in the cache, and memory of 1/64 of its size. Transfers of one file
 that overlap share both.
+
+## Unfinished releases
+
+Give each release a list of its checksums, named SHA256SUMS. Make it at the release's top, where the
+release was built, and copy it before the other files:
+
+    find . -type f -exec sha256sum {} + > SHA256SUMS
+
+The list is optional, but **without one, an abandoned copy can't be told from a whole one.** Only
+promotion checks it.
+
+`promote` refuses a release:
+- that has no regular file at any depth, besides its list;
+- that has a file open for writing, where that can be told (see below);
+- that has a list and doesn't match it. Each name must be a regular file with that checksum, reached
+  by no link, and every other regular file must be listed.
+
+A refusal exits with 1 and leaves the current release as it was. Standard error gives the reason,
+and the file or line at fault.
 
 ## What's proved
 
@@ -71,7 +97,12 @@ Of the window's decisions about what to send and when (src/window.stet and pace.
 
 Of the rest:
 - Serving never changes a file.
-- A promotion writes nothing but `current`, and only after it has synced the release.
+- A promotion writes nothing but `current`, and only after it has synced the release. It writes
+  nothing unless that release has passed its checks, and a second look after the sync.
+- To pass, a regular file besides the list must have been found. If a list was found, each regular
+  file that was found is in it, and each listed file was opened in the release and gave its line's
+  checksum. Finding the files, reading the list and working out a checksum are only tested.
+- A request reads its file's size and time before it tests for a writer.
 - The table of running transfers never has more than 1,000 for one address.
 - A transfer doesn't start while that table has one that sends another file to the same port.
 
@@ -87,10 +118,12 @@ transfer ends with an error. So an overwritten block isn't sent, even if the fil
 or its release is removed. It's proved that no block skips its checksum, and that reading an
 unchanged file gives the right ones. Sharing them among transfers is only tested.
 
-A file that any program has open for writing is refused. Only Linux can tell, for a file on a local
-disk, and only if the server's user owns the file or is root. Otherwise a half-written file may be
-served, and so may one whose writer gave up. A checksum is XXH64, which catches accidents, but not a
-forgery.
+A file that any program has open for writing is refused, by the server and by `promote`. Only Linux
+can tell, for a file on a local disk, and only if the user owns the file or is root. Otherwise a
+half-written file may be served, and so may one whose writer gave up. A writer that comes between
+that test and the checksums is noticed by the file's size or time. So it may be missed if it puts the
+time back, or if the disk's times are coarser than 20 ms, as FAT's are. A block's checksum is XXH64,
+which catches accidents, but not a forgery.
 
 ## What's only tested
 
@@ -100,7 +133,10 @@ forgery.
 - That a name with `..` or a link is refused, and that a transfer outlasts promotions and removals.
 - That a repeated request is ignored, and that silent devices don't hold up others.
 - That a transfer is in the table under the right port and file until it ends, and that it makes way
-  for a device that starts over.
+  for a device that starts over, even when two do so at once.
+- That a half-written file isn't served, wherever its writer comes among a request's steps.
+- That a whole release is promoted, and that one with a writer, or that changes meanwhile, isn't.
+- That a user who can't tell about writers can still serve and promote, on a simulated disk.
 - That a promotion is all or nothing through crashes, power cuts and disk errors.
 - That resends don't snowball. The server's own loop runs against four kinds of device, with windows
   of up to 64, on a model network that loses, repeats and delays packets.
@@ -115,4 +151,4 @@ forgery.
     acknowledges nothing of its first window for ten seconds.
 - On the built program: curl as a client, a 70 MiB image, a crowd that asks for one of 1 GiB,
   downloads with losses while releases come and go, files overwritten in place, 500 silent devices,
-  and running out of file descriptors. These scripts need Python 3.
+  running out of file descriptors, and lists from `sha256sum`. These scripts need that and Python 3.
