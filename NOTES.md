@@ -1,21 +1,26 @@
 # Notes
 
 ## Open questions
-- **May a listed name have a backslash or a line break in it?** `sha256sum` begins such a line with
-  a backslash, which makes it a bad line. So a release with such a name is refused with the list
-  that `sha256sum` writes for it.
+- **Does asking for the first file in text mode count as a restart?** It's taken not to. Like a
+  malformed read request, it's refused before its name is looked at, and the boot goes on.
 
 ## Rules that must always hold
 1. A device never gets a mix of two images. Every block, resent or not, comes from the release that
-   was current when its transfer began, and one port is never sent two files at once.
+   was current when its transfer began, or with `--boot-gap` when its boot did. One port is never
+   sent two files at once.
 2. No data is skipped. A transfer only counts as finished once its last block is acknowledged.
 3. After a loss, sending resumes just past the last acknowledged block.
 4. A duplicate or stale acknowledgment never sets off a flood of resends.
 5. A device that goes silent is dropped, and doesn't hold up the others.
-6. A device can read the files of the current release and nothing else, and can change nothing.
+6. A device can read only the files of the current release, or of its boot's, and can change nothing.
 7. A promotion happens completely or not at all, and outlasts a restart.
 8. A refused promotion changes nothing that devices are sent.
 9. A release with a list becomes current only if its files matched that list.
+10. Every file of one boot comes from the release that was current when that boot began.
+11. Once another release has been promoted, an old one that `status` then doesn't list can be removed
+    without breaking any boot.
+12. A boot that's between transfers holds up no other device, however many such boots there are.
+13. Nothing that's sent to the status port can change a boot or hold up a device.
 
 Rules 2 and 4 assume that the network holds no datagram back for a whole 65,536 blocks.
 
@@ -60,4 +65,12 @@ Rules 2 and 4 assume that the network holds no datagram back for a whole 65,536 
   only in a release with a list.
 - An acknowledgment from anyone but the transfer's device gets error 5, and has no other effect.
 - A packet of over 1,500 bytes is ignored.
+- With `--boot-gap`, a device's read requests are taken in the order that they arrive. While one may
+  begin a boot, the later ones wait until its file has been checksummed or it has been refused.
+  `status` lists the device meanwhile.
+- A read request that gets no answer for lack of file descriptors keeps a boot going, as a refused
+  one does. An upload doesn't, nor does a request that's ignored.
+- A transfer that was running when its device restarted keeps neither boot going, and isn't listed.
+- A release that has been renamed counts as removed.
+- The status port is TCP. It answers 8 callers at a time, gives each 5 seconds, and reads nothing.
 - SIGTERM or SIGINT stops the server at once, and running transfers have to start over.
