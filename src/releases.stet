@@ -4,7 +4,7 @@ import file_details
 import io
 import system { FileTime }
 import tasks
-import unix { Metadata }
+import unix { FileInfo, Metadata }
 import ./image { Image }
 import ./staging
 
@@ -14,16 +14,23 @@ const pointer_file = "current"
 // tick of Linux's clock.
 const disk_tick = 20ms
 
+// One staging of a release. A folder that later takes its name is another.
+pub data Release { name: Text, folder_id: FolderId }
+
+// A disk may give a removed folder's numbers to the very next one, unless it's still open. The time
+// of its creation tells the two apart, where the system reports that.
+pub data FolderId { device: Int, inode: Int, created: Int? }
+
 pub data NoSuchRelease { name: Text }
 
 NoSuchRelease is Shown {
   fn text(self) -> LogLine { "the root has no folder named {@name}" }
 }
 
-// The pointer or the release that it names couldn't be read, so no file can be served.
-pub data NoCurrentRelease { cause: io.Error }
+// The pointer or the release's folder couldn't be read, so no file can be served.
+pub data NoRelease { cause: io.Error }
 
-NoCurrentRelease is Shown {
+NoRelease is Shown {
   fn text(self) -> LogLine { "no release is available: {@cause}" }
 }
 
@@ -92,9 +99,9 @@ pub fn open_current(root: Path, file_name: Str) -> Image {
   claim if succeeds { was_opened_in(root, result.release, file_name, result.file) }
 
   // The pointer named that release both just before the file was opened, and after.
-  claim before open_in(_, release, _) { is_named_current(root, release) }
+  claim before open_in(_, release, _, _) { is_named_current(root, release) }
   claim before Image.new(_, _, _) {
-    after open_in(_, _, _) returned _ { current_name returned _ }
+    after open_in(_, _, _, _) returned _ { current_name returned _ }
   }
 
   // Between reading the pointer and opening the file, an operator may promote another release and
@@ -102,7 +109,7 @@ pub fn open_current(root: Path, file_name: Str) -> Image {
   loop {
     release = current_name(root)
     opened_at = Clock.now()
-    (file, metadata, folder) = open_in(root, release, file_name) catch e {
+    (file, metadata, folder) = open_in(root, release, none, file_name) catch e {
       if current_name(root) == release { fail e }
       continue
     }
@@ -113,7 +120,32 @@ pub fn open_current(root: Path, file_name: Str) -> Image {
   }
 }
 
-fn current_name(root: Path) -> Text fails NoCurrentRelease {
+// Opens a file of the current release, and passes that release to `pin` while it's still current.
+// If a promotion gets in the way, `pin` is called again, and its last call counts.
+pub fn open_and_pin(root: Path, file_name: Str, pin: fn(Release, take io.Folder)) -> Image {
+  loop {
+    name = current_name(root)
+    {
+      folder = open_folder(root, name)
+      release = Release { name, folder_id: id_of(folder) }
+      pin(release, folder)
+      if current_name(root) == name { return open_pinned(root, release, file_name) }
+    } catch e {
+      if current_name(root) == name { fail e }
+    }
+  }
+}
+
+// Opens a file of this release, whichever is current. If its folder has no time of creation, the
+// caller must have kept that folder open since it was pinned.
+pub fn open_pinned(root: Path, release: Release, file_name: Str) -> Image {
+  opened_at = Clock.now()
+  (file, metadata, folder) = open_in(root, release.name, release.folder_id, file_name)
+  wait_until_settled(folder, file_name, metadata.modified, opened_at)
+  Image.new(release.name, file, metadata)
+}
+
+fn current_name(root: Path) -> Text fails NoRelease {
   claim if succeeds { is_release_name(result) and is_named_current(root, result) }
 
   {
@@ -122,19 +154,44 @@ fn current_name(root: Path) -> Text fails NoCurrentRelease {
     if not is_release_name(name) { fail folder.error(pointer_file, :invalid) }
     name
   } catch cause {
-    fail NoCurrentRelease { cause }
+    fail NoRelease { cause }
   }
 }
 
-fn open_in(root: Path, release: Str, file_name: Str) -> (io.File, Metadata, io.Folder) {
+fn open_folder(root: Path, release: Str) -> io.Folder {
+  io.Folder.open_to_read(root).subfolder(release) catch cause { fail NoRelease { cause } }
+}
+
+fn id_of(folder: io.Folder) -> FolderId {
+  stat = (folder.stat() else fail folder.error("", :missing)) catch cause {
+    fail NoRelease { cause }
+  }
+
+  created = match FileInfo.id_of(folder.handle) {
+    :ok(identity) => identity.created
+    :unsupported => none
+    :failed(reason) => fail NoRelease { cause: folder.error("", reason) }
+  }
+
+  FolderId { device: stat.device, inode: stat.inode, created }
+}
+
+// With a `folder_id`, no other folder of that name will do.
+fn open_in(
+  root: Path,
+  release: Str,
+  folder_id: FolderId?,
+  file_name: Str,
+) -> (io.File, Metadata, io.Folder) {
   claim if succeeds { was_opened_in(root, release, file_name, result.0) }
 
   // The state that a transfer holds its file to is from before the test for a writer.
   claim file_details.metadata_of.calls.size <= 1
   claim before io.Folder.is_open_for_writing(_, _) { file_details.metadata_of returned _ }
 
-  folder = io.Folder.open_to_read(root).subfolder(release) catch cause {
-    fail NoCurrentRelease { cause }
+  folder = open_folder(root, release)
+  if folder_id is some(expected) and id_of(folder) != expected {
+    fail NoRelease { cause: folder.error("", :changed) }
   }
 
   path = path_of(file_name)

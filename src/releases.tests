@@ -2,9 +2,11 @@
 import file_details
 import server/scenarios { CommandResult, check_all_or_nothing, main_host, power_loss, read_file }
 import server/scenarios { run_command, write_file }
+import ./checksums { Checksums }
 import ./main
 
 with scenarios
+with Checksums = checksums.Lists.new()
 
 fn with_releases(scene: fn()) {
   files: List<(Str, [u8])> = [
@@ -72,5 +74,54 @@ test "a promoted release outlasts a power cut, even if whoever staged it didn't 
     expect run_command("promote v3 --root boot").exit_code == 0
     power_loss()
     expect read_file("boot/current") == "v3\n" and read_file("boot/v3/fw") == "three"
+  })
+}
+
+// Runs the scene on the machine that has the releases.
+fn with_open_releases(scene: fn()) { with_releases(() => main_host().run_function(scene)) }
+
+fn pin_current() -> (Release, io.Folder) {
+  var pinned: (Release, io.Folder)? = none
+  _ = open_and_pin("boot", "fw", (release, folder) => pinned = (release, folder))
+  pinned else panic("nothing was pinned")
+}
+
+fn Image.text(self) -> Text { @read_blocks(1, 1)[0].utf8_lossy() }
+
+test "a pinned release is read whatever the pointer says, even once its folder has changed" {
+  with_open_releases(() => {
+    (release, _folder) = pin_current()
+    io.save("boot/current", each("v2\n", ""))
+    io.save("boot/v1/added", "more")
+    expect open_pinned("boot", release, "fw").text() == "one"
+    expect open_pinned("boot", release, "/added").text() == "more"
+    expect open_pinned("boot", release, "board/fw") fails io.Error { reason: :missing, .. }
+  })
+}
+
+test "a pinned release that was removed isn't mistaken for what takes its name" {
+  with_open_releases(() => {
+    (release, _folder) = pin_current()
+    io.remove_tree("boot/v1")
+    match each("nothing", "folder", "other release", "link") {
+      "folder" => write_file("boot/v1/fw", "new")
+      "other release" => io.rename("boot/v2", "boot/v1")
+      "link" => file_details.make_symlink("v2", "boot/v1")
+      else => {}
+    }
+
+    expect open_pinned("boot", release, each("fw", "missing")) fails NoRelease { .. }
+  })
+}
+
+test "a release that is replaced as it's being pinned gives way to the new one" {
+  with_open_releases(() => {
+    var pinned = List<Text>()
+    image = open_and_pin("boot", "fw", (release, _) => {
+      io.save("boot/current", "v2\n")
+      pinned.push(release.name)
+    })
+
+    expect pinned == ["v1", "v2"] and image.text() == "two"
   })
 }

@@ -6,7 +6,7 @@ import tasks
 import ./admission { Admission, Transfers }
 import ./checksums { Checksums }
 import ./packets { Refusal }
-import ./releases { NoCurrentRelease }
+import ./releases { NoRelease }
 import ./transfer { Link }
 
 data Datagram { device: net.Peer, packet: List<u8> }
@@ -73,7 +73,7 @@ fn answer(datagram: Datagram, host: Host, root: Path) {
   subject: LogLine = "{device}: {request.file_name}"
   image = releases.open_current(root, request.file_name) catch e {
     (reason, refusal) = match e {
-      NoCurrentRelease(error) => (error.cause.reason, Refusal.no_release)
+      NoRelease(error) => (error.cause.reason, Refusal.no_release)
       io.Error(error) => (error.reason, refusal_for(error.reason))
     }
 
