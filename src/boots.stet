@@ -1,0 +1,129 @@
+// Remembers which release each booting device is being kept on.
+must only panic explicitly
+
+import addr { Addr }
+import io
+import tasks
+import ./releases { FolderId, Release }
+
+const line_moved = tasks.Notify.new()
+
+pub shared port Boots = Devices { arrive, take_turn, begin, confirm, leave, forget_ended, list }
+
+// A read request, from its arrival until it's refused or its transfer ends, however its task does.
+pub unique type Visit { address: Addr, id: Int } cleanup Boots.leave(address, id)
+
+pub type Turn = begin | join(Release) | wait
+
+// A boot that's going on. An older one has a lower `id`.
+pub data Listed { id: Int, address: Addr, release: Text }
+
+type Boot {
+  id: Int,  // that of the visit that began it
+  release: Release,
+  first_file: Text,
+  visits: List<Int>,
+  lasts_until: MonotonicTime,
+}
+
+fn Boot.is_going_on(self, now: MonotonicTime) -> Bool {
+  not @visits.is_empty() or now < @lasts_until
+}
+
+// Whether a request begins a boot depends on whether those before it are refused. So they stand in
+// line, and one that begins a boot stays at the front until that's known.
+type Device { line: List<Int> = [], boot: Boot? = none }
+
+fn Device.leave_line(edit self, id: Int) {
+  @line.retain(waiting => waiting != id)
+  if @line.first() is some(next) { line_moved.derive(next).wake_all() }
+}
+
+pub type Devices {
+  gap: Duration?,
+  by_address: Map<Addr, Device> = Map(),
+  // Folders with no time of creation are kept open, so that no new one can take their numbers.
+  kept_open: Map<FolderId, io.Folder> = Map(),
+  next_id: Int = 0,
+}
+
+// With no gap, boots aren't kept, and there are no visits.
+pub fn Devices.new(gap: Duration?) -> Devices { Devices { gap } }
+
+pub fn Devices.arrive(edit self, address: Addr) -> Visit? {
+  if @gap is none { return none }
+  @next_id += 1
+  @by_address.get_or_insert(address, Device {}).line.push(@next_id)
+  Visit { address, id: @next_id }
+}
+
+pub fn Devices.take_turn(edit self, visit: Visit, path: Str, now: MonotonicTime) -> Turn {
+  edit device = @by_address.get(visit.address) else return :wait
+  if device.line.first() != visit.id { return :wait }
+  if edit device.boot is some(boot) and boot.is_going_on(now) and boot.first_file != path {
+    boot.visits.push(visit.id)
+    turn = Turn.join(boot.release)
+    device.leave_line(visit.id)
+    return turn
+  }
+
+  device.boot = none
+  :begin
+}
+
+// The boot is listed from now on, but it's undone if the visit ends without being confirmed.
+pub fn Devices.begin(edit self, visit: Visit, path: Str, release: Release, take folder: io.Folder) {
+  edit device = @by_address.get(visit.address) else panic("a device with a line isn't forgotten")
+  device.boot = Boot {
+    id: visit.id,
+    release,
+    first_file: path,
+    visits: [visit.id],
+    lasts_until: Clock.monotonic(),
+  }
+
+  if release.folder_id.created is none { @kept_open[release.folder_id] = folder }
+}
+
+pub fn Devices.confirm(edit self, visit: Visit) {
+  if edit @by_address.get(visit.address) is some(device) { device.leave_line(visit.id) }
+}
+
+pub fn Devices.leave(edit self, address: Addr, id: Int) {
+  gap = @gap else return
+  edit device = @by_address.get(address) else return
+  was_in_line = device.line.has(id)
+  device.leave_line(id)
+
+  edit boot = device.boot else return
+  now = Clock.monotonic()
+  if was_in_line and boot.id == id {
+    device.boot = none
+  } else if boot.visits.has(id) or (was_in_line and boot.is_going_on(now)) {
+    boot.visits.retain(visit => visit != id)
+    boot.lasts_until = now + gap
+  }
+}
+
+// This only frees what they held, since a boot is over as soon as its time is up.
+pub fn Devices.forget_ended(edit self, now: MonotonicTime) {
+  @by_address.retain((_, device) => {
+    not device.line.is_empty() or (device.boot is some(boot) and boot.is_going_on(now))
+  })
+
+  if @kept_open.is_empty() { return }
+  in_use = Set.of(@by_address.filter_map((_, device) => device.boot?.release.folder_id))
+  @kept_open.retain((folder_id, _) => in_use.has(folder_id))
+}
+
+// They're in no order.
+pub fn Devices.list(self, now: MonotonicTime) -> List<Listed> {
+  var listed = List<Listed>()
+  for address, device in @by_address {
+    if device.boot is some(boot) and boot.is_going_on(now) {
+      listed.push(Listed { id: boot.id, address, release: boot.release.name })
+    }
+  }
+
+  listed
+}
