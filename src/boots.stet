@@ -4,6 +4,7 @@ must only panic explicitly
 import addr { Addr }
 import io
 import tasks
+import ./image { Image }
 import ./releases { FolderId, Release }
 
 const line_moved = tasks.Notify.new()
@@ -45,6 +46,35 @@ pub type Devices {
   // Folders with no time of creation are kept open, so that no new one can take their numbers.
   kept_open: Map<FolderId, io.Folder> = Map(),
   next_id: Int = 0,
+}
+
+// Opens a file of the device's boot, and first begins one on the current release if it has none.
+pub fn open(visit: Visit, root: Path, file_name: Str) -> Image {
+  path = releases.path_of(file_name)
+  var turn = Turn.wait
+  _ = line_moved.derive(visit.id).wait_until(() => {
+    turn = Boots.take_turn(visit, path, Clock.monotonic())
+    turn is not :wait
+  })
+
+  match turn {
+    :join(release) => releases.open_pinned(root, release, file_name)
+    :begin => {
+      image = releases.open_and_pin(
+        root,
+        file_name,
+        (release, folder) => Boots.begin(visit, path, release, folder),
+      )
+      Boots.confirm(visit)
+      image
+    }
+    :wait => fail io.error(root, :canceled)
+  }
+}
+
+// Returns when it's canceled.
+pub fn keep_forgetting(gap: Duration?) {
+  while tasks.sleep(gap else forever) is :woke { Boots.forget_ended(Clock.monotonic()) }
 }
 
 // With no gap, boots aren't kept, and there are no visits.

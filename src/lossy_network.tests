@@ -5,8 +5,10 @@ import fake_net
 import net
 import system { FakeDisk, FakeLog }
 import tasks
+import ./boots { Boots }
 import ./server
 
+with Boots = boots.Devices.new(none)
 with fake_net
 with Fs, Disk, FileInfo, FileControl = FakeDisk.new(), Log = FakeLog {}
 

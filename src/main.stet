@@ -4,13 +4,17 @@ import io
 import net
 import serving
 import tasks
+import ./boots { Boots }
 import ./releases
 import ./server
 
+type GapSeconds = Int where 1 <= it <= 3600
+
 data ServeOptions {
-  root: cli.File,       // the folder that holds the releases
-  host: net.Host,       // the address to listen at
-  port: net.Port = 69,  // the port to listen at
+  root: cli.File,         // the folder that holds the releases
+  host: net.Host,         // the address to listen at
+  port: net.Port = 69,    // the port to listen at
+  boot_gap: GapSeconds?,  // keep a device on one release until it pauses for this many seconds
 }
 
 data PromoteOptions {
@@ -27,26 +31,33 @@ Command is cli.Cli
 fn main() -> u8 {
   command = cli.read<Command>("bootserver") catch e { return cli.report(e) }
   match command {
-    :serve(options) => serve(options.host, options.port, options.root.path())
+    :serve(options) => serve(options)
     :promote(release, options) => promote(options.root.path(), without_end_slashes(release))
   }
 }
 
-fn serve(host: Host, port: net.Port, root: Path) -> u8 {
+fn serve(options: ServeOptions) -> u8 {
+  ServeOptions { host, port, .. } = options
+  root = options.root.path()
+  gap = options.boot_gap.map(seconds => 1s * seconds)
+
   // A mistyped root is reported now, and not when the first device boots.
   _ = io.Folder.open_to_read(root) catch e { return io.report(1, "bootserver: {e}") }
   _serving = serving.begin()
   socket = net.listen_udp(host, port) catch e { return io.report(1, "bootserver: {e}") }
   bound_port = net.LocalPort.of_socket(socket) else panic("an open UDP socket has a port")
   Console.line("listening on port {bound_port}")
-  was_told_to_stop = tasks.cancel_when(
-    () => {
-      server.serve(socket, host, root)
-      tasks.is_canceled()
-    },
-    () => { _ = Signal.wait_for_term() },
-  )
-  if was_told_to_stop { 0 } else { io.report(1, "bootserver: the socket failed") }
+  with Boots = boots.Devices.new(gap) {
+    (was_told_to_stop, _, _) = tasks.race(
+      () => {
+        server.serve(socket, host, root)
+        tasks.is_canceled()
+      },
+      () => { _ = Signal.wait_for_term() },
+      () => boots.keep_forgetting(gap),
+    )
+    if was_told_to_stop { 0 } else { io.report(1, "bootserver: the socket failed") }
+  }
 }
 
 fn promote(root: Path, release: Str) -> u8 {

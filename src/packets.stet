@@ -43,6 +43,8 @@ pub fn is_request(packet: [u8]) -> Bool {
   opcode == Opcode.read_request.number or opcode == Opcode.write_request.number
 }
 
+pub fn is_read_request(packet: [u8]) -> Bool { packet.be16(0) == Opcode.read_request.number }
+
 // After its opcode, a request has a file's name, a mode, and a name and a value for each option.
 // Each of those ends with a zero byte.
 pub fn parse_request(packet: [u8]) -> ReadRequest fails Refusal {

@@ -220,7 +220,7 @@ fn wait_until_settled(
 }
 
 // Many devices begin a name with a slash, by which they mean the top of what's served.
-fn path_of(file_name: Str) -> Str { file_name.trim_prefix("/") }
+pub fn path_of(file_name: Str) -> Str { file_name.trim_prefix("/") }
 
 // The latest reading of the root's pointer file gave this release's name.
 pub spec fn is_named_current(root: Path, release: Str) -> Bool {

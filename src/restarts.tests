@@ -5,10 +5,12 @@ import io
 import net
 import system { FakeDisk, FakeLog }
 import tasks
+import ./boots { Boots }
 import ./server
 
 with fake_net
 with Fs, Disk, FileInfo, FileControl = FakeDisk.new(), Log = FakeLog {}
+with Boots = boots.Devices.new(none)
 
 // Each call of a fake takes 2 ms, and a request needs a few dozen of them.
 const reply_time = 100ms

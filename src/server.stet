@@ -4,7 +4,9 @@ import net
 import system
 import tasks
 import ./admission { Admission, Transfers }
+import ./boots { Boots }
 import ./checksums { Checksums }
+import ./image { Image }
 import ./packets { Refusal }
 import ./releases { NoRelease }
 import ./transfer { Link }
@@ -60,6 +62,9 @@ fn answer(datagram: Datagram, host: Host, root: Path) {
   device = datagram.device.endpoint() else panic("a UDP sender has an address")
   ticket =
     Admission.admit(admission.Request { sender: device, packet: datagram.packet }) else return
+
+  // This comes before the socket, so that a device keeps its boot while it asks a full server.
+  visit = if packets.is_read_request(datagram.packet) { Boots.arrive(device.address) } else { none }
   socket = net.listen_udp(host, 0) catch e {
     return Log.line("{device}: no socket to answer from: {e}")  // The device will ask again.
   }
@@ -71,7 +76,7 @@ fn answer(datagram: Datagram, host: Host, root: Path) {
   }
 
   subject: LogLine = "{device}: {request.file_name}"
-  image = releases.open_current(root, request.file_name) catch e {
+  image = open_image(visit, root, request.file_name) catch e {
     (reason, refusal) = match e {
       NoRelease(error) => (error.cause.reason, Refusal.no_release)
       io.Error(error) => (error.reason, refusal_for(error.reason))
@@ -98,6 +103,13 @@ fn answer(datagram: Datagram, host: Host, root: Path) {
   }
 
   Log.line("{subject} of {image.release}: {outcome.description}")
+}
+
+fn open_image(visit: boots.Visit?, root: Path, file_name: Str) -> Image {
+  match visit {
+    some(in_boot) => boots.open(in_boot, root, file_name)
+    none => releases.open_current(root, file_name)
+  }
 }
 
 // What a device is told when its file can't be opened. A boot loader takes "not found" as a reason

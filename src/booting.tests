@@ -1,0 +1,270 @@
+// These tests run the real main with a boot gap, and each device on a simulated machine of its own.
+import io
+import net
+import sim
+import tasks
+import server/scenarios { CommandResult, host, main_host, run_command, start, write_file }
+import ./main
+
+with scenarios
+
+const serve = "serve --root boot --host 0.0.0.0 --port 8090"
+
+// Each block of a file's 5,000 bytes tells its release.
+fn contents(release: Str, name: Str) -> Text {
+  "{release} {name}".pad_end(512).repeat(10).first_bytes(5000)
+}
+
+fn stage(folder: Str, release: Str) {
+  for name in ["k", "d", "r"] { write_file("boot/{folder}/{name}", contents(release, name)) }
+}
+
+// Starts a server on which v1 is current and v2 is staged. Only v2 has `new`.
+fn with_server(options: Str = "--boot-gap 3", scene: fn()) {
+  arguments = "{serve} {options}"
+  scenarios.run(
+    main.main,
+    settings: arguments.words().list(),
+    files: [("boot/current", "v1\n"), ("boot/v2/new", contents("v2", "new"))],
+    () => {
+      for release in ["v1", "v2"] { stage(release, release) }
+      pause(100ms)
+      scene()
+    },
+  )
+}
+
+fn pause(time: Duration) { _ = tasks.sleep(time) }
+
+fn promote(release: Str) {
+  expect run_command("promote {release} --root boot").exit_code == 0
+}
+
+fn remove(release: Str) {
+  main_host().run_function(() => io.remove_tree("boot/{release}"))
+}
+
+// One port of a device, and the last packet that it was sent.
+type Download { socket: net.Socket, server: net.Peer, packet: List<u8> }
+
+fn read_request(name: Str) -> List<u8> { concat([[0, 1], "{name}\0octet\0"]) }
+
+fn send_request(socket: net.Socket, packet: [u8]) { _ = Udp.send(socket, "10.0.0.1", 8090, packet) }
+
+fn receive(socket: net.Socket) -> (net.Peer, List<u8>) {
+  var packet = List<u8>()
+  :ok(_, sender) =
+    tasks.limit_waits(5s, () => Udp.receive(socket, edit packet, 516)) else panic("no answer")
+  (sender, packet)
+}
+
+// Sends a request from a new port.
+fn ask_with(device: Str, request: [u8]) -> Download {
+  host(device).run_function(() => {
+    socket = net.listen_udp("0.0.0.0", 0)
+    send_request(socket, request)
+    (server, packet) = receive(socket)
+    Download { socket, server, packet }
+  })
+}
+
+fn ask(device: Str, name: Str) -> Download { ask_with(device, read_request(name)) }
+
+// Returns the release and the name of the whole file that came, or else the error's code.
+fn Download.finish(self, pace: Duration = 0s) -> Text {
+  var received = List<u8>(), packet = @packet
+  loop {
+    if packet[..] is [0, 5, 0, code, ..] { return "error {code}" }
+    if packet[3] == received.size / 512 + 1 {
+      received.extend(packet[4..])
+      pause(pace)
+      _ = Udp.reply(@socket, @server, [0, 4, 0, packet[3]])
+    }
+
+    if packet.size < 516 { break }
+    packet = receive(@socket).1
+  }
+
+  text = received.utf8_lossy()
+  words = text.words().list()
+  expect text == contents(words[0], words[1])
+  "{words[0]} {words[1]}"
+}
+
+fn fetch(device: Str, name: Str) -> Text { ask(device, name).finish() }
+
+test "a boot stays on its release through a promotion, until the device pauses for the gap" {
+  with_server(() => {
+    expect fetch("a", "k") == "v1 k"
+    promote("v2")
+    pause(2s)
+    expect fetch("a", "d") == "v1 d"
+    pause(2s)
+    expect fetch("a", "r") == "v1 r"
+    expect fetch("b", "k") == "v2 k"
+    pause(4s)
+    expect fetch("a", "r") == "v2 r"
+  })
+}
+
+test "without a gap, each file is from the current release" {
+  with_server("", () => {
+    expect fetch("a", "k") == "v1 k"
+    promote("v2")
+    expect fetch("a", "d") == "v2 d"
+  })
+}
+
+test "a slow transfer or a refusal keeps a boot going, but a refusal begins none" {
+  with_server(() => {
+    _ = tasks.all(
+      () => { expect ask("a", "k").finish(pace: 500ms) == "v1 k" },
+      () => {
+        pause(1s)
+        expect fetch("b", "new") == "error 1"
+        promote("v2")
+        expect fetch("b", "k") == "v2 k"
+      },
+    )
+
+    pause(2s)
+    expect fetch("a", "new") == "error 1"
+    pause(2s)
+    expect fetch("a", "r") == "v1 r"
+  })
+}
+
+test "any refused read request keeps a boot going, but an upload doesn't" {
+  with_server(() => {
+    (opcode, fields, refusal, next) = each(
+      (1, "../v2/d\0octet\0", "error 2", "v1 r"),
+      (1, "//k\0octet\0", "error 2", "v1 r"),
+      (1, "k\0netascii\0", "error 4", "v1 r"),
+      (1, "d", "error 4", "v1 r"),
+      (2, "d\0octet\0", "error 2", "v2 r"),
+    )
+    expect fetch("a", "k") == "v1 k"
+    promote("v2")
+    pause(2s)
+    expect ask_with("a", concat([[0, u8(opcode)], fields])).finish() == refusal
+    pause(2s)
+    expect fetch("a", "r") == next
+  })
+}
+
+test "asking for the first file again begins a new boot" {
+  with_server(() => {
+    expect fetch("a", "k") == "v1 k" and fetch("a", "d") == "v1 d"
+    promote("v2")
+    expect fetch("a", "d") == "v1 d"
+    expect fetch("a", "/k") == "v2 k" and fetch("a", "d") == "v2 d"
+    promote("v1")
+    expect fetch("a", "r") == "v2 r"
+    expect fetch("a", "k") == "v1 k" and fetch("a", "r") == "v1 r"
+  })
+}
+
+test "a restart ends the boot even if it's refused" {
+  with_server(() => {
+    promote("v2")
+    expect fetch("a", "new") == "v2 new"
+    promote("v1")
+    expect fetch("a", "new") == "error 1" and fetch("a", "d") == "v1 d"
+  })
+}
+
+test "a request that is ignored as a repeat isn't a restart" {
+  with_server(() => {
+    download = ask("a", "k")
+    promote("v2")
+    host("a").run_function(() => send_request(download.socket, read_request("k")))
+    pause(100ms)
+    expect download.finish() == "v1 k" and fetch("a", "d") == "v1 d"
+  })
+}
+
+test "a transfer from before a restart stays on its release, and keeps no boot going" {
+  with_server(() => {
+    expect fetch("a", "k") == "v1 k"
+    earlier = ask("a", "r")
+    promote("v2")
+    expect fetch("a", "k") == "v2 k"
+    promote("v1")
+    pause(2s)
+    expect earlier.finish() == "v1 r"
+    pause(2s)
+    expect fetch("a", "d") == "v1 d"
+  })
+}
+
+test "a boot whose release was removed gets error 0, even once a new folder has its name" {
+  with_server(() => {
+    expect fetch("a", "k") == "v1 k"
+    download = ask("a", "r")
+    promote("v2")
+    remove("v1")
+    expect download.finish() == "v1 r" and fetch("a", "d") == "error 0"
+    stage("v1", "restaged")
+    promote("v1")
+    expect fetch("b", "d") == "restaged d"
+    expect fetch("a", "d") == "error 0" and fetch("a", "new") == "error 0"
+    expect fetch("a", "k") == "restaged k" and fetch("a", "d") == "restaged d"
+  })
+}
+
+test "a boot isn't sent a file that is open for writing" {
+  with_server(() => {
+    expect fetch("a", "k") == "v1 k"
+    promote("v2")
+    _writer = main_host().run_function(() => io.open_to_write("boot/v1/d"))
+    expect fetch("a", "d") == "error 0"
+  })
+}
+
+test "the first file is the first that was asked for, even if it's slower to open" {
+  with_server(() => {
+    write_file("boot/v1/k", contents("v1", "k"))  // A request for a new file waits for 20 ms.
+    files = tasks.all(
+      () => fetch("a", "k"),
+      () => {
+        pause(10ms)
+        write_file("boot/current", "v2\n")
+        fetch("a", "d")
+      },
+    )
+
+    expect files == ("v1 k", "v1 d")
+    expect fetch("a", "d") == "v1 d" and fetch("a", "k") == "v2 k"
+  })
+}
+
+test "devices that ask for all their files at once, among promotions, each get one release" {
+  with_server("--boot-gap 60", () => simulate(only: [], () => {
+    _ = tasks.all(
+      () => for release in ["v2", "v1", "v2"] {
+        main_host().run_function(() => io.save("boot/current", release))
+      },
+      () => tasks.map(["a", "b"], device => {
+        files = tasks.map(["k", "d", "r"], name => fetch(device, name))
+        expect files == ["v1 k", "v1 d", "v1 r"] or files == ["v2 k", "v2 d", "v2 r"]
+      }),
+    )
+  }))
+}
+
+test "stopping the server forgets every boot" {
+  with_server("--boot-gap 3600", () => {
+    expect fetch("a", "k") == "v1 k"
+    promote("v2")
+    start([])
+    expect fetch("a", "d") == "v2 d"
+  })
+}
+
+test "a gap is a whole number from 1 to 3,600" {
+  with_server("--boot-gap 1", () => {
+    for gap in ["0", "3601", "-1", "1.5", "3s", ""] {
+      expect run_command("{serve} --boot-gap {gap}").exit_code == 2
+    }
+  })
+}
