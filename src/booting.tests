@@ -3,7 +3,9 @@ import io
 import net
 import sim
 import tasks
-import server/scenarios { CommandResult, host, main_host, run_command, start, write_file }
+import server/scenarios {
+  CommandResult, host, main_host, run_command, send_sigterm, start, write_file,
+}
 import ./main
 
 with scenarios
@@ -20,7 +22,7 @@ fn stage(folder: Str, release: Str) {
 }
 
 // Starts a server on which v1 is current and v2 is staged. Only v2 has `new`.
-fn with_server(options: Str = "--boot-gap 3", scene: fn()) {
+fn with_server(options: Str = "--boot-gap 3 --status-port 7000", scene: fn()) {
   arguments = "{serve} {options}"
   scenarios.run(
     main.main,
@@ -28,6 +30,7 @@ fn with_server(options: Str = "--boot-gap 3", scene: fn()) {
     files: [("boot/current", "v1\n"), ("boot/v2/new", contents("v2", "new"))],
     () => {
       for release in ["v1", "v2"] { stage(release, release) }
+      expect host("a").address() == "10.0.0.2" and host("b").address() == "10.0.0.3"
       pause(100ms)
       scene()
     },
@@ -42,6 +45,12 @@ fn promote(release: Str) {
 
 fn remove(release: Str) {
   main_host().run_function(() => io.remove_tree("boot/{release}"))
+}
+
+fn status() -> Text {
+  outcome = run_command("status --port 7000")
+  expect outcome.exit_code == 0 and outcome.stderr == ""
+  outcome.stdout
 }
 
 // One port of a device, and the last packet that it was sent.
@@ -102,7 +111,9 @@ test "a boot stays on its release through a promotion, until the device pauses f
     pause(2s)
     expect fetch("a", "r") == "v1 r"
     expect fetch("b", "k") == "v2 k"
+    expect status() == "10.0.0.2 v1\n10.0.0.3 v2\n"
     pause(4s)
+    expect status() == ""
     expect fetch("a", "r") == "v2 r"
   })
 }
@@ -161,6 +172,7 @@ test "asking for the first file again begins a new boot" {
     promote("v1")
     expect fetch("a", "r") == "v2 r"
     expect fetch("a", "k") == "v1 k" and fetch("a", "r") == "v1 r"
+    expect status() == "10.0.0.2 v1\n"
   })
 }
 
@@ -266,5 +278,81 @@ test "a gap is a whole number from 1 to 3,600" {
     for gap in ["0", "3601", "-1", "1.5", "3s", ""] {
       expect run_command("{serve} --boot-gap {gap}").exit_code == 2
     }
+  })
+}
+
+test "a device that restarts goes to the end of the list" {
+  with_server(() => {
+    for device in ["a", "b", "a"] { expect fetch(device, "k") == "v1 k" }
+    expect fetch("b", "d") == "v1 d"
+    expect status() == "10.0.0.3 v1\n10.0.0.2 v1\n"
+  })
+}
+
+test "a silent device is listed until a gap after it's dropped" {
+  with_server(() => {
+    _download = ask("a", "k")
+    pause(8s)
+    expect status() == "10.0.0.2 v1\n"
+    pause(4800ms)
+    expect status() == "10.0.0.2 v1\n"
+    pause(400ms)
+    expect status() == ""
+  })
+}
+
+test "a release that isn't listed can be removed, wherever a promotion comes in a boot's start" {
+  with_server(() => {
+    if each(false, true) { stage("v1", "v1") }  // A request for a new file waits for 20 ms.
+    step = each(1..=60)
+    (first, promoted) = sim.pause_at_file_operation(
+      step,
+      1s,
+      () => tasks.all(
+        () => fetch("a", "k"),
+        () => {
+          pause(10ms)
+          if scenarios.read_file("boot/current") == "v2\n" and not status().contains("v1") {
+            remove("v1")
+          }
+        },
+      ).0,
+      _ => main_host().edit_disk(disk => disk.write_file("boot/current", "v2\n")),
+    )
+
+    files = [first, fetch("a", "d")]
+    expect files == ["v1 k", "v1 d"] or files == ["v2 k", "v2 d"]
+    if step == 60 { expect promoted is none }  // So no step was left out.
+  })
+}
+
+test "callers that send things, or do nothing, change no boot and hold nobody up" {
+  with_server(() => {
+    expect fetch("a", "k") == "v1 k"
+    promote("v2")
+    callers =
+      main_host().run_function(() => List.filled_by(20, _ => net.connect("127.0.0.1", 7000)))
+    for caller in callers[..10] { _ = Net.write(caller, read_request("k")) }
+    expect fetch("a", "d") == "v1 d" and status() == "10.0.0.2 v1\n"
+  })
+}
+
+test "a status port needs a gap, and has to be free" {
+  with_server(() => {
+    second = "serve --root boot --host 0.0.0.0 --port 7001"
+    expect run_command("{second} --status-port 7002").exit_code == 2
+    outcome = run_command("{second} --boot-gap 3 --status-port 7000")
+    expect outcome.exit_code == 1 and outcome.stdout == ""
+  })
+}
+
+test "the server stops cleanly in the middle of a boot, and status then fails" {
+  with_server(() => {
+    _download = ask("a", "k")
+    since = scenarios.checkpoint()
+    send_sigterm()
+    expect since.exit_codes() == [0] and scenarios.checkpoint().at - since.at < 500
+    outcome = run_command("status --port 7000")
+    expect outcome.exit_code == 1 and outcome.stdout == "" and outcome.stderr != ""
   })
 }
