@@ -20,10 +20,10 @@ def promote(release):
 
 
 @contextlib.contextmanager
-def running_server(**options):
+def running_server(*arguments, **options):
     command = [PROGRAM, "serve", "--root", "boot", "--host", SERVER[0], "--port", str(SERVER[1])]
     with open("server.log", "wb") as log:
-        server = subprocess.Popen(command, stdout=subprocess.PIPE, stderr=log, **options)
+        server = subprocess.Popen([*command, *arguments], stdout=subprocess.PIPE, stderr=log, **options)
     try:
         assert server.stdout.readline().startswith(b"listening"), "the server didn't start"
         yield server

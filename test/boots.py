@@ -1,0 +1,181 @@
+#!/usr/bin/env python3
+"""Whole boots from many addresses, on a real disk, and with few file descriptors."""
+import concurrent.futures
+import contextlib
+import itertools
+import os
+import resource
+import shutil
+import socket
+import subprocess
+import threading
+
+import devices
+
+A, B = "127.0.0.9", "127.0.0.2"
+
+
+def addresses(count):
+    return [f"127.1.{n // 250}.{n % 250 + 1}" for n in range(count)]
+
+
+def contents(label):
+    return (label.encode().ljust(512) * 10)[:5000]
+
+
+def stage(folder, release):
+    os.makedirs(f"boot/{folder}")
+    for name in "kdr":
+        with open(f"boot/{folder}/{name}", "wb") as file:
+            file.write(contents(f"{release} {name}"))
+
+
+@contextlib.contextmanager
+def fresh_server(*arguments, descriptors=None):
+    """Yields the status port of a server on which v1 is current and v2 is staged."""
+    shutil.rmtree("boot", ignore_errors=True)
+    stage("v1", "v1")
+    stage("v2", "v2")
+    devices.promote("v1")
+
+    def set_limit():
+        if descriptors:
+            resource.setrlimit(resource.RLIMIT_NOFILE, (descriptors, descriptors))
+
+    with devices.running_server("--boot-gap", "600", "--status-port", "0", *arguments, preexec_fn=set_limit) as server:
+        yield int(server.stdout.readline().split()[-1])
+
+
+def status(port):
+    return subprocess.check_output([devices.PROGRAM, "status", "--port", str(port)], text=True).splitlines()
+
+
+def ask(address, name):
+    link = socket.socket(socket.AF_INET, socket.SOCK_DGRAM)
+    link.settimeout(5)
+    link.bind((address, 0))
+    link.sendto(b"\0\1%s\0octet\0" % name.encode(), devices.SERVER)
+    return link
+
+
+def finish(link):
+    """Returns the release and the name of the whole file that came, or else the error's code."""
+    with link:
+        received = b""
+        while len(received) < 5000:
+            packet, transfer = link.recvfrom(1024)
+            if packet[1] == 5:
+                return f"error {packet[3]}"
+            if packet[3] == len(received) // 512 + 1:
+                received += packet[4:]
+                link.sendto(b"\0\4" + packet[2:4], transfer)
+    label = received[:512].decode().strip()
+    assert received == contents(label), "a device got a mix of two images"
+    return label
+
+
+def fetch(address, name):
+    return finish(ask(address, name))
+
+
+@contextlib.contextmanager
+def repeating(action):
+    is_done = threading.Event()
+
+    def repeat():
+        while not is_done.is_set():
+            action()
+
+    with concurrent.futures.ThreadPoolExecutor(1) as pool:
+        repeats = pool.submit(repeat)
+        try:
+            yield
+        finally:
+            is_done.set()
+        repeats.result()
+
+
+def check_reused_name(has_transfer):
+    # With no transfer to keep it in use, ext4 gives the old folder's inode to the new one.
+    assert fetch(A, "k") == "v1 k"
+    if has_transfer:
+        running = ask(A, "r")
+        running.recv(1024, socket.MSG_PEEK)
+    devices.promote("v2")
+    shutil.rmtree("boot/v1")
+    if has_transfer:
+        assert finish(running) == "v1 r" and fetch(A, "d") == "error 0"
+    stage("v1", "restaged")
+    devices.promote("v1")
+    assert fetch(B, "d") == "restaged d" and fetch(A, "d") == "error 0"
+    assert fetch(A, "k") == "restaged k" and fetch(A, "d") == "restaged d"
+
+
+def check_simultaneous_requests():
+    def boot(address):
+        files = [finish(link) for link in [ask(address, name) for name in "kdr"]]
+        assert files in (["v1 k", "v1 d", "v1 r"], ["v2 k", "v2 d", "v2 r"]), files
+        return files[0]
+
+    turns, seen = itertools.cycle(["v2", "v1"]), set()
+    with repeating(lambda: devices.promote(next(turns))), concurrent.futures.ThreadPoolExecutor(20) as pool:
+        for _ in range(5):
+            seen.update(pool.map(boot, addresses(200)))
+    assert len(seen) == 2, "no promotion fell among the boots"
+
+
+def check_many_boots(port):
+    crowd = addresses(2000)[::-1]
+    assert all(fetch(address, "k") == "v1 k" for address in crowd)
+    devices.promote("v2")
+    assert status(port) == [f"{address} v1" for address in crowd]
+    assert all(fetch(address, "r") == "v1 r" for address in crowd)
+    assert fetch(A, "r") == "v2 r"
+
+
+def check_many_releases():
+    # There are more of them than the server has descriptors.
+    crowd = addresses(150)
+    for address in crowd:
+        stage(address, address)
+        devices.promote(address)
+        assert fetch(address, "k") == f"{address} k"
+    assert all(fetch(address, "r") == f"{address} r" for address in crowd)
+
+
+def check_status_callers(port):
+    def call():
+        with socket.create_connection(("127.0.0.1", port), 30) as caller, contextlib.suppress(ConnectionError):
+            caller.sendall(b"\0\1k\0octet\0")
+            caller.recv(1)
+
+    assert fetch(A, "k") == "v1 k"
+    devices.promote("v2")
+    with contextlib.ExitStack() as idle, repeating(call):
+        for _ in range(400):
+            idle.enter_context(socket.create_connection(("127.0.0.1", port), 30))
+        assert fetch(A, "d") == "v1 d" and fetch(B, "k") == "v2 k"
+        assert status(port) == [f"{A} v1", f"{B} v2"]
+
+
+def check_status_address(port):
+    with socket.socket() as caller:
+        assert caller.connect_ex((B, port)) != 0, "the status port is open at --host"
+    assert status(port) == []
+
+
+for has_transfer in (True, False):
+    with fresh_server():
+        check_reused_name(has_transfer)
+with fresh_server():
+    check_simultaneous_requests()
+with fresh_server(descriptors=256) as status_port:
+    check_many_boots(status_port)
+with fresh_server(descriptors=256) as status_port:
+    check_status_callers(status_port)
+with fresh_server("--host", B) as status_port:
+    check_status_address(status_port)
+# On a disk that doesn't say when a folder was created, each release in use takes a descriptor.
+if int(subprocess.check_output(["stat", "--format=%W", "boot"])):
+    with fresh_server(descriptors=128):
+        check_many_releases()
