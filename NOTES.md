@@ -72,5 +72,6 @@ Rules 2 and 4 assume that the network holds no datagram back for a whole 65,536 
   one does. An upload doesn't, nor does a request that's ignored.
 - A transfer that was running when its device restarted keeps neither boot going, and isn't listed.
 - A release that has been renamed counts as removed.
-- The status port is TCP. It answers 8 callers at a time, gives each 5 seconds, and reads nothing.
+- The status port is TCP. It answers 8 callers at a time, and gives each 5 seconds. One that has
+  sent anything by its turn, or closed its end, gets no answer.
 - SIGTERM or SIGINT stops the server at once, and running transfers have to start over.

@@ -337,6 +337,17 @@ test "callers that send things, or do nothing, change no boot and hold nobody up
   })
 }
 
+test "no list is made for a caller that has already hung up or sent something" {
+  with_server(() => {
+    main_host().pause(1s)
+    caller = net.connect("127.0.0.1", 7000)
+    if each(true, false) { Net.shutdown(caller) } else { caller.add("x") }
+    var answer = List<u8>()
+    expect Net.read(caller, edit answer, 100) is not :ok(_)
+    expect status() == ""
+  })
+}
+
 test "a status port needs a gap, and has to be free" {
   with_server(() => {
     second = "serve --root boot --host 0.0.0.0 --port 7001"

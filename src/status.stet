@@ -1,4 +1,4 @@
-// The status port. Whoever connects is sent a header, a line for each boot and a trailer. An
+// The status port. A caller is sent a header, a line for each boot and a trailer. An
 // operator removes what isn't listed, so nothing but a whole answer may pass for a list.
 import net
 import tasks
@@ -36,11 +36,21 @@ pub fn serve(listener: net.Conn) {
 // The pool calls this from one task at a time. It rests after each answer, so that however often
 // the port is called, most of the processor's time is left for devices.
 fn next_caller(listener: net.Conn) -> tasks.Next<(net.Conn, Text)> {
-  :ok(caller) = Net.accept(listener) else return :done
+  caller = accept_waiting(listener) else return :done
   began = Clock.monotonic()
   answer = format_answer(Boots.list(began)) else return :done
   _ = tasks.sleep((Clock.monotonic() - began) * 3)
   :ok((caller, answer))
+}
+
+// `ask` neither sends nor hangs up, and shouldn't wait while a crowd that did is answered.
+fn accept_waiting(listener: net.Conn) -> net.Conn? {
+  while tasks.yield_now() {
+    :ok(caller) = Net.accept(listener) else return none
+    if Net.peek(caller) is :quiet { return caller }
+  }
+
+  none
 }
 
 // Returns none if it's canceled.
