@@ -50,6 +50,23 @@ pub type Devices {
 
 // Opens a file of the device's boot, and first begins one on the current release if it has none.
 pub fn open(visit: Visit, root: Path, file_name: Str) -> Image {
+  claim if succeeds {
+    any releases.open_pinned(in_root, _, name) returned image {
+      in_root == root and name == file_name and identical(image, result)
+    }
+  }
+
+  claim before Boots.begin(_, _, _, _) { Boots.take_turn(visit, _, _) returned :begin }
+
+  // The release is the one that the table gave, or a new boot's. That boot is in the table, and so
+  // is listed, before the pointer is read for the last time.
+  claim before releases.open_pinned(_, release, _) {
+    Boots.take_turn(visit, _, _) returned :join(release)
+      or (last Boots.begin(_, _, begun, _) returned _
+        and begun == release
+        and after Boots.begin(_, _, _, _) returned _ { io.Folder.read_text returned _ })
+  }
+
   path = releases.path_of(file_name)
   var turn = Turn.wait
   _ = line_moved.derive(visit.id).wait_until(() => {
@@ -81,6 +98,10 @@ pub fn keep_forgetting(gap: Duration?) {
 pub fn Devices.new(gap: Duration?) -> Devices { Devices { gap } }
 
 pub fn Devices.arrive(edit self, address: Addr) -> Visit? {
+  claim (result is none) == (@gap is none)
+  claim if result is some(visit) { visit.address == address }
+  claim every other: Addr { @boot_of(other) == (old self).boot_of(other) }
+
   if @gap is none { return none }
   @next_id += 1
   @by_address.get_or_insert(address, Device {}).line.push(@next_id)
@@ -88,6 +109,21 @@ pub fn Devices.arrive(edit self, address: Addr) -> Visit? {
 }
 
 pub fn Devices.take_turn(edit self, visit: Visit, path: Str, now: MonotonicTime) -> Turn {
+  // A boot that's going on gives way to nothing but a request for its first file.
+  claim if result is not :wait {
+    (result is :join(_))
+      == ((old self).boot_of(visit.address) is some(boot)
+        and boot.first_file != path
+        and (boot.visits.size > 0 or now < boot.lasts_until))
+  }
+
+  claim if result is :join(release) { (old self).release_of(visit.address) == release }
+  claim every address: Addr {
+    if address != visit.address or result is not :begin {
+      @release_of(address) == (old self).release_of(address)
+    }
+  }
+
   edit device = @by_address.get(visit.address) else return :wait
   if device.line.first() != visit.id { return :wait }
   if edit device.boot is some(boot) and boot.is_going_on(now) and boot.first_file != path {
@@ -103,6 +139,14 @@ pub fn Devices.take_turn(edit self, visit: Visit, path: Str, now: MonotonicTime)
 
 // The boot is listed from now on, but it's undone if the visit ends without being confirmed.
 pub fn Devices.begin(edit self, visit: Visit, path: Str, release: Release, take folder: io.Folder) {
+  claim every address: Addr {
+    if address == visit.address {
+      @release_of(address) == release
+    } else {
+      @release_of(address) == (old self).release_of(address)
+    }
+  }
+
   edit device = @by_address.get(visit.address) else panic("a device with a line isn't forgotten")
   device.boot = Boot {
     id: visit.id,
@@ -116,10 +160,17 @@ pub fn Devices.begin(edit self, visit: Visit, path: Str, release: Release, take 
 }
 
 pub fn Devices.confirm(edit self, visit: Visit) {
+  claim every address: Addr { @boot_of(address) == (old self).boot_of(address) }
+
   if edit @by_address.get(visit.address) is some(device) { device.leave_line(visit.id) }
 }
 
 pub fn Devices.leave(edit self, address: Addr, id: Int) {
+  claim every other: Addr {
+    @release_of(other) == (old self).release_of(other)
+      or (other == address and (old self).boot_of(other)?.id == id and @boot_of(other) is none)
+  }
+
   gap = @gap else return
   edit device = @by_address.get(address) else return
   was_in_line = device.line.has(id)
@@ -137,6 +188,12 @@ pub fn Devices.leave(edit self, address: Addr, id: Int) {
 
 // This only frees what they held, since a boot is over as soon as its time is up.
 pub fn Devices.forget_ended(edit self, now: MonotonicTime) {
+  claim every address: Addr {
+    if (old self).boot_of(address) is some(boot) and boot.is_going_on(now) {
+      @boot_of(address) == boot
+    }
+  }
+
   @by_address.retain((_, device) => {
     not device.line.is_empty() or (device.boot is some(boot) and boot.is_going_on(now))
   })
@@ -148,6 +205,15 @@ pub fn Devices.forget_ended(edit self, now: MonotonicTime) {
 
 // They're in no order.
 pub fn Devices.list(self, now: MonotonicTime) -> List<Listed> {
+  // No boot that a request could still join is left out.
+  claim every address, device in @by_address {
+    if device.boot is some(boot) and (boot.visits.size > 0 or now < boot.lasts_until) {
+      any line in result {
+        line.address == address and line.release == boot.release.name
+      }
+    }
+  }
+
   var listed = List<Listed>()
   for address, device in @by_address {
     if device.boot is some(boot) and boot.is_going_on(now) {
@@ -157,3 +223,7 @@ pub fn Devices.list(self, now: MonotonicTime) -> List<Listed> {
 
   listed
 }
+
+spec fn Devices.boot_of(self, address: Addr) -> Boot? { @by_address.get(address)?.boot }
+
+spec fn Devices.release_of(self, address: Addr) -> Release? { @boot_of(address)?.release }

@@ -123,6 +123,14 @@ pub fn open_current(root: Path, file_name: Str) -> Image {
 // Opens a file of the current release, and passes that release to `pin` while it's still current.
 // If a promotion gets in the way, `pin` is called again, and its last call counts.
 pub fn open_and_pin(root: Path, file_name: Str, pin: fn(Release, take io.Folder)) -> Image {
+  claim if succeeds {
+    any open_pinned(in_root, _, name) returned image {
+      in_root == root and name == file_name and identical(image, result)
+    }
+  }
+
+  claim before open_pinned(_, release, _) { is_named_current(root, release.name) }
+
   loop {
     name = current_name(root)
     {
@@ -139,6 +147,14 @@ pub fn open_and_pin(root: Path, file_name: Str, pin: fn(Release, take io.Folder)
 // Opens a file of this release, whichever is current. If its folder has no time of creation, the
 // caller must have kept that folder open since it was pinned.
 pub fn open_pinned(root: Path, release: Release, file_name: Str) -> Image {
+  claim if succeeds {
+    result.release == release.name and was_opened_in(root, release.name, file_name, result.file)
+  }
+
+  claim before io.Folder.open(folder, _) {
+    any id_of(seen) returned id { identical(seen, folder) and id == release.folder_id }
+  }
+
   opened_at = Clock.now()
   (file, metadata, folder) = open_in(root, release.name, release.folder_id, file_name)
   wait_until_settled(folder, file_name, metadata.modified, opened_at)

@@ -40,17 +40,24 @@ fn next_request(socket: net.Socket) -> tasks.Next<Datagram> {
 }
 
 fn answer(datagram: Datagram, host: Host, root: Path) {
-  claim releases.open_current.calls.size <= 1 and transfer.run.calls.size <= 1
+  claim open_image.calls.size <= 1 and transfer.run.calls.size <= 1
   claim never uses Udp except [Udp.listen, Udp.receive, Udp.reply]
 
-  // All the data that answers a request is from the file that it names, in the current release.
+  // All the data that answers a request is from the file that was opened under its name.
   claim before Udp.reply(_, to, packet) {
     if packet.be16(0) == 3 {
-      to == datagram.device and any releases.open_current(in_root, name) returned image {
+      to == datagram.device and any open_image(_, in_root, name) returned image {
         in_root == root
           and packets.asks_for(datagram.packet, name)
           and any block in 1..=image.last_block() { transfer.carries(packet, image, block) }
       }
+    }
+  }
+
+  // Whether it's part of a boot, and of which, goes by the sender's own visit.
+  claim before open_image(own, _, _) {
+    any Boots.arrive(address) returned arrived {
+      address == datagram.device.endpoint()?.address and identical(arrived, own)
     }
   }
 
@@ -106,6 +113,19 @@ fn answer(datagram: Datagram, host: Host, root: Path) {
 }
 
 fn open_image(visit: boots.Visit?, root: Path, file_name: Str) -> Image {
+  claim releases.open_current.calls.size + boots.open.calls.size <= 1
+  claim if succeeds and visit is none {
+    any releases.open_current(in_root, name) returned image {
+      in_root == root and name == file_name and identical(image, result)
+    }
+  }
+
+  claim if succeeds and visit is some(own) {
+    any boots.open(in_boot, in_root, name) returned image {
+      identical(in_boot, own) and in_root == root and name == file_name and identical(image, result)
+    }
+  }
+
   match visit {
     some(in_boot) => boots.open(in_boot, root, file_name)
     none => releases.open_current(root, file_name)

@@ -24,6 +24,10 @@ NoStatus is Shown {
 
 // Returns when it's canceled.
 pub fn serve(listener: net.Conn) {
+  claim never uses Boots except [Boots.list]
+  claim never uses Net except [Net.accept, Net.peek, Net.write]
+  claim never uses files
+
   tasks.workers<(net.Conn, Text)>(
     max_tasks: max_callers,
     () => next_caller(listener),
