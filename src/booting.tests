@@ -163,6 +163,25 @@ test "any refused read request keeps a boot going, but an upload doesn't" {
   })
 }
 
+test "a device keeps its boot while it asks a server that has no socket to answer from" {
+  with_server(() => {
+    expect fetch("a", "k") == "v1 k"
+    promote("v2")
+    since = scenarios.checkpoint()
+    host("a").run_function(() => {
+      socket = net.listen_udp("0.0.0.0", 0)
+      for _ in 0..3 {
+        Udp.listen.answer_next(:failed(:too_many))
+        send_request(socket, read_request("d"))
+        pause(2s)
+      }
+    })
+
+    expect since.log_lines().count(line => line.contains("no socket")) == 3
+    expect fetch("a", "d") == "v1 d"
+  })
+}
+
 test "asking for the first file again begins a new boot" {
   with_server(() => {
     expect fetch("a", "k") == "v1 k" and fetch("a", "d") == "v1 d"
