@@ -22,7 +22,9 @@
 12. A boot that's between transfers holds up no other device, however many such boots there are.
 13. Nothing that's sent to the status port can change a boot or hold up a device.
 
-Rules 2 and 4 assume that the network holds no datagram back for a whole 65,536 blocks.
+Rules 2 and 4 assume that the network holds no datagram back for a whole 65,536 blocks. Where the
+system doesn't report when a folder was created, rule 12 assumes a spare file descriptor for each
+release that has boots.
 
 ## Other rules
 - An acknowledgment from the middle of a window is answered once 20 ms pass without a later one. A

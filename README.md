@@ -2,7 +2,7 @@
 
 A read-only TFTP server for firmware (RFC 1350), with the window size option (RFC 7440). You can
 promote a new release while devices are downloading, and each transfer stays on the release that it
-began with.
+began with. With `--boot-gap`, so does each whole boot.
 
 ## Running it
 
@@ -28,7 +28,8 @@ began with.
   it to disk, and then saves its name in the file `current`, which the server reads at each request.
   To roll back, promote the old one.
 - **Remove** any release but the current one whenever you like. Transfers that are using it finish,
-  since each holds its file open. (That takes a local disk. On NFS, they may fail.)
+  since each holds its file open. (That takes a local disk. On NFS, they may fail.) With
+  `--boot-gap`, first wait for its boots to end, as shown below.
 
 The port is 69 by default. If the machine has several addresses, give `--host` the one that devices
 use, so that replies come from it. Each transfer answers from a new port, takes two file descriptors
@@ -43,12 +44,44 @@ Block numbers go on from 65,535 to 0, so a file of 65,535 full blocks (32 MiB le
 needs a client that does the same. A datagram that the network holds back for a whole 65,536 blocks
 can't be told from a new one.
 
-Each file of a boot is a transfer of its own, so a promotion can fall between a device's kernel and
-its root file system. Parts that have to match belong in one file.
-
 A file is read once through before the first answer, to take a checksum of each block. That takes
 about 0.2 s for 512 MiB that's in the cache, and memory of 1/64 of its size. Transfers of one file
 that overlap share both.
+
+## Keeping a boot on one release
+
+Each file of a boot is a transfer of its own, so a promotion can fall between a device's kernel and
+its root file system. `serve --boot-gap SECONDS`, from 1 to 3,600, prevents that.
+
+- A device is an IP address. Its boot begins, on the current release, with the first file that it
+  asks for and isn't refused. Its other files then come from that release, whatever is promoted.
+- The boot ends SECONDS after its last transfer ended or its last read request was refused.
+- Asking for the first file again means that the device has restarted, and begins a new boot. So a
+  rollback reaches a device that keeps crashing.
+- Once a boot's release is removed, its other requests get error 0, even if a new folder has that name.
+
+Add `--status-port N`, and `status --port N` prints each boot's address and release, oldest first.
+That port is on 127.0.0.1 alone. If `status` has no whole answer in 5 seconds, it lists nothing and
+exits with 1, so test its exit code. With a server that has `--boot-gap 30 --status-port 6970`, this
+promotes v2, waits until no boot is on v1, and removes it:
+
+    tmp/main promote v2 --root /tmp/boot && {
+      until boots=$(tmp/main status --port 6970) &&
+          ! printf '%s\n' "$boots" | cut -d ' ' -f 2- | grep -xF v1 > /dev/null; do
+        sleep 1
+      done
+      rm -r /tmp/boot/v1
+    }
+
+The limits are these:
+- Devices that share an address count as one.
+- A device may get two releases if it changes address, pauses for longer than the gap or asks for
+  its first file twice, or if the server restarts.
+- While a listed release is being removed, a file that has gone may be "not found".
+
+A boot between transfers takes about 400 bytes and no file descriptor. But if the system doesn't
+report when a folder was created, as before Linux 5.8, each release that has boots takes one. A call
+of `status` pauses the server for about 15 ms with 50,000 boots, and 60 ms with 500,000.
 
 ## Unfinished releases
 
@@ -58,7 +91,8 @@ release was built, and copy it before the other files:
     find . -type f -exec sha256sum {} + > SHA256SUMS
 
 The list is optional, but **without one, an abandoned copy can't be told from a whole one.** Only
-promotion checks it.
+promotion checks it. A line that begins with a backslash is bad. `sha256sum` writes one for a name
+with a backslash or a line break in it, so don't use such names.
 
 `promote` refuses a release:
 - that has no regular file at any depth, besides its list;
@@ -75,7 +109,7 @@ Of the data that a device is sent (src/server.stet, transfer.stet, releases.stet
 - Every data packet goes to the device that asked, and is from the one file that was opened for its
   request. A running transfer opens no file.
 - That file was opened under the name that the request gave, in the folder of the release that
-  `current` named both just before and just after.
+  `current` named both just before and just after. In a boot, it's the boot's release instead.
 - Each block goes out under its own number. It's the right piece of that file, if nobody writes to
   the file. A burst's blocks are handed to the socket in order, and none is left out.
 - The server sends only the blocks that the window asks for, tells the window of each burst, and
@@ -95,6 +129,15 @@ Of the window's decisions about what to send and when (src/window.stet and pace.
   otherwise in 20 ms to a timeout. Up to that timeout, it's at least twice the longest pause that
   the device has made between acknowledgments with no burst in between.
 
+Of boots (src/boots.stet, releases.stet and status.stet):
+- While the table has a boot that's going on, a request from its address for any file but the first
+  is given that boot's release. The file is opened in a folder with that release's name and identity.
+  That an identity tells a new folder from a removed one is only tested.
+- A new boot is in the table before `current` is read for the last time, and found to name its release.
+- One device's request never changes another's release, and tidying drops no boot that's going on.
+- The table's list has every boot that's going on. Sending and printing it are only tested.
+- The status port does nothing to the table but list it, and uses no file.
+
 Of the rest:
 - Serving never changes a file.
 - A promotion writes nothing but `current`, and only after it has synced the release. It writes
@@ -107,8 +150,8 @@ Of the rest:
 - A transfer doesn't start while that table has one that sends another file to the same port.
 
 These proofs say what may be sent, and not that a request is ever answered. They take on trust that
-an open file stays the same file, and that `io.Folder` lets no name lead out of a folder. They know
-a release only by its name.
+an open file stays the same file, and that `io.Folder` lets no name lead out of a folder. Outside a
+boot, they know a release only by its name.
 
 ## What's checked at run time
 
@@ -138,6 +181,9 @@ which catches accidents, but not a forgery.
 - That a whole release is promoted, and that one with a writer, or that changes meanwhile, isn't.
 - That a user who can't tell about writers can still serve and promote, on a simulated disk.
 - That a promotion is all or nothing through crashes, power cuts and disk errors.
+- When a boot begins and ends, against a plain model. That requests at the same moment share a boot,
+  and that a release that isn't listed can go, wherever a promotion comes among a request's steps.
+- That `status` prints a whole list in order or nothing, and that its callers hold up no device.
 - That resends don't snowball. The server's own loop runs against four kinds of device, with windows
   of up to 64, on a model network that loses, repeats and delays packets.
   - Each of up to eight faults costs at most three windows of resends.
@@ -151,4 +197,5 @@ which catches accidents, but not a forgery.
     acknowledges nothing of its first window for ten seconds.
 - On the built program: curl as a client, a 70 MiB image, a crowd that asks for one of 1 GiB,
   downloads with losses while releases come and go, files overwritten in place, 500 silent devices,
-  running out of file descriptors, and lists from `sha256sum`. These scripts need that and Python 3.
+  running out of file descriptors, 2,000 boots with 256 of them, more releases in use than there are
+  descriptors, and lists from `sha256sum`. These scripts need that, GNU `stat` and Python 3.
