@@ -58,7 +58,7 @@ its root file system. `serve --boot-gap SECONDS`, from 1 to 3,600, prevents that
 - The boot ends SECONDS after its last transfer ended or its last read request was refused.
 - Asking for the first file again means that the device has restarted, and begins a new boot. So a
   rollback reaches a device that keeps crashing.
-- Once a boot's release is removed, its other requests get error 0, even if a new folder has that name.
+- Once a boot's release is removed, its other requests get error 0, even if its name is used again.
 
 Add `--status-port N`, and `status --port N` prints each boot's address and release, oldest first.
 That port is on 127.0.0.1 alone. If `status` has no whole answer in 5 seconds, it lists nothing and
@@ -133,7 +133,7 @@ Of boots (src/boots.stet, releases.stet and status.stet):
 - While the table has a boot that's going on, a request from its address for any file but the first
   is given that boot's release. The file is opened in a folder with that release's name and identity.
   That an identity tells a new folder from a removed one is only tested.
-- A new boot is in the table before `current` is read for the last time, and found to name its release.
+- A new boot is in the table before the last reading of `current`, which names its release.
 - One device's request never changes another's release, and tidying drops no boot that's going on.
 - The table's list has every boot that's going on. Sending and printing it are only tested.
 - The status port does nothing to the table but list it, and uses no file.
