@@ -1,8 +1,9 @@
 # Notes
 
 ## Open questions
-- **Does asking for the first file in text mode count as a restart?** It's taken not to. Like a
-  malformed read request, it's refused before its name is looked at, and the boot goes on.
+- **Should a link that leads out of its release be served?** It's taken not to, since rules 1, 6, 10
+  and 11 outrank following it. So `k` to `../v1/k-5.1` gets error 2 in v2. Releases can share a file
+  by a hard link.
 
 ## Rules that must always hold
 1. A device never gets a mix of two images. Every block, resent or not, comes from the release that
@@ -21,6 +22,8 @@
     without breaking any boot.
 12. A boot that's between transfers holds up no other device, however many such boots there are.
 13. Nothing that's sent to the status port can change a boot or hold up a device.
+14. Following links makes no difference to the answer for a name that meets none.
+15. No chain or loop of links can stall or stop the server.
 
 Rules 2 and 4 assume that the network holds no datagram back for a whole 65,536 blocks. Where the
 system doesn't report when a folder was created, rule 12 assumes a spare file descriptor for each
@@ -48,8 +51,13 @@ release that has boots.
   descriptors. The device is expected to ask again. Under a memory limit, there's also room for only
   one transfer for each 128 KiB. So rule 5 holds until silent devices use up one of those, and then
   others wait for some to be dropped.
-- A file's name is UTF-8, and may begin with one slash. A name with an empty, `.` or `..` part, or
-  one that meets a symbolic link, is an access violation. A release can't be a symbolic link either.
+- A file's name is UTF-8, and may begin with one slash. A name with an empty, `.` or `..` part is an
+  access violation. A release can't be a symbolic link.
+- A link counts toward the 8 each time that a name passes through it.
+- A link's target may have doubled slashes, and needn't be UTF-8. One that goes on past a file or a
+  missing name, even by `..` or a last slash, leads to nothing.
+- A name that meets a link and leads to a pipe, a socket or a device gets error 2. So does one that
+  leads out of the release, whether to a file, a folder or nothing.
 - With no current release, or a failing disk, a device gets error 0 and not "file not found".
 - Changing a file's size or modification time ends the transfers that are reading it. If both are
   kept, a transfer ends when it comes to a block that has changed, and otherwise finishes.
@@ -72,6 +80,7 @@ release that has boots.
   `status` lists the device meanwhile.
 - A read request that gets no answer for lack of file descriptors keeps a boot going, as a refused
   one does. An upload doesn't, nor does a request that's ignored.
+- Asking for the first file in text mode isn't a restart.
 - A transfer that was running when its device restarted keeps neither boot going, and isn't listed.
 - A release that has been renamed counts as removed.
 - The status port is TCP. It answers 8 callers at a time, and gives each 5 seconds. One that has
