@@ -1,0 +1,117 @@
+// These tests follow links on a simulated disk.
+import system { FakeDisk }
+
+with Fs, Disk, FileInfo, FileControl = disk_with_releases()
+
+// Each file holds its own path.
+fn disk_with_releases() -> FakeDisk {
+  var disk = FakeDisk.new()
+  for path in ["boot/v1/f", "boot/v1/a/f", "boot/v1/a/a/f", "boot/v10/f", "boot/f", "f"] {
+    disk.write_file(path, path)
+  }
+
+  disk
+}
+
+fn v1() -> io.Folder { io.Folder.open_to_read("boot").subfolder("v1") }
+
+fn link(name: Str, target: Str) {
+  file_details.make_symlink(system.any_path(target), system.any_path("boot/v1/{name}"))
+}
+
+// Returns the path in v1 of the file that was opened, or else the reason.
+fn follow(name: Str) -> Text {
+  (file, path) = open(v1(), name) catch e { return "({e.reason.name})" }
+  expect file.read_all() == "boot/v1/{path}".bytes
+  path
+}
+
+test "a target is taken from the folder that really holds its link" {
+  link("deep", each("a/a", "./a//a/", "a/../a/a/."))
+  link("a/a/up", "../f")
+  link("beside", "deep/../f")
+  expect follow("deep/f") == "a/a/f" and follow("deep/up") == "a/f" and follow("beside") == "a/f"
+}
+
+test "the name itself can't have an empty, . or .. part, even past a link" {
+  link("l", "a")
+  expect follow(each("l/../f", "l/./f", "l//f", "./l/f", "/l/f", "l/f/", "l/")) == "(invalid)"
+}
+
+test "a link may lead to nothing or to a folder" {
+  (target, outcome) = each(
+    ("none", "(missing)"),
+    ("none/../f", "(missing)"),
+    ("f/", "(not_folder)"),
+    ("f/.", "(not_folder)"),
+    ("f/../f", "(not_folder)"),
+    ("a", "(is_folder)"),
+    (".", "(is_folder)"),
+    ("a/..", "(is_folder)"),
+  )
+  link("l", target)
+  expect follow("l") == outcome
+}
+
+test "a link counts each time that it's met" {
+  link("here", ".")
+  link("twice", "here/here")
+  expect follow("here/".repeat(8) + "f") == "f" and follow("here/".repeat(9) + "f") == "(link)"
+  expect follow("twice/twice/here/here/f") == "f" and follow("twice/twice/twice/f") == "(link)"
+}
+
+test "a link can't lead out of its release, whatever is there" {
+  link(
+    "l",
+    each(
+      "../f",
+      "../v10/f",
+      "a/../../f",
+      "/here/f",
+      "/here/boot/v10/f",
+      "/f",
+      "..",
+      "/",
+      "../none",
+    ),
+  )
+  expect follow("l") == "(link)" and follow("l/f") == "(link)"
+}
+
+test "a pipe is refused as a link only if its name meets one" {
+  file_details.make_pipe("boot/v1/a/pipe", 0o644)
+  link("p", "a/pipe")
+  link("l", "a")
+  expect follow("p") == "(link)" and follow("l/pipe") == "(link)"
+  expect follow("a/pipe") == "(not_file)"
+}
+
+table Part | spelling: Str {
+  file     | "f"
+  folder   | "a"
+  x        | "x"
+  y        | "y"
+  up       | ".."
+  same     | "."
+}
+
+type Parts = List<Part> where 1 <= it.size <= 3
+
+test "a file of the release is opened just when the system would follow its name there" (
+  targets: [Parts; 4],
+) {
+  for i, name in ["x", "y", "a/x", "a/y"] {
+    link(name, targets[i].map(part => part.spelling).join("/"))
+  }
+
+  for start in ["x", "y", "a/x", "a/y"] {
+    for rest in ["", "/f", "/x", "/a/f", "/y/f"] {
+      contents = io.read_text(system.any_path("boot/v1/{start}{rest}")) catch _ { "" }
+      outcome = follow("{start}{rest}")
+      match contents.strip_prefix("boot/v1/") {
+        some(path) => expect outcome == path
+        none => expect outcome.starts_with("(")
+      }
+    }
+  }
+}
