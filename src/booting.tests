@@ -7,15 +7,11 @@ import server/scenarios {
   CommandResult, host, main_host, run_command, send_sigterm, start, write_file,
 }
 import ./main
+import ./site { ask, ask_with, contents, fetch, pause, promote, read_request, remove, send_request }
 
 with scenarios
 
 const serve = "serve --root boot --host 0.0.0.0 --port 8090"
-
-// Each block of a file's 5,000 bytes tells its release.
-fn contents(release: Str, name: Str) -> Text {
-  "{release} {name}".pad_end(512).repeat(10).first_bytes(5000)
-}
 
 fn stage(folder: Str, release: Str) {
   for name in ["k", "d", "r"] { write_file("boot/{folder}/{name}", contents(release, name)) }
@@ -37,70 +33,11 @@ fn with_server(options: Str = "--boot-gap 3 --status-port 7000", scene: fn()) {
   )
 }
 
-fn pause(time: Duration) { _ = tasks.sleep(time) }
-
-fn promote(release: Str) {
-  expect run_command("promote {release} --root boot").exit_code == 0
-}
-
-fn remove(release: Str) {
-  main_host().run_function(() => io.remove_tree("boot/{release}"))
-}
-
 fn status() -> Text {
   outcome = run_command("status --port 7000")
   expect outcome.exit_code == 0 and outcome.stderr == ""
   outcome.stdout
 }
-
-// One port of a device, and the last packet that it was sent.
-type Download { socket: net.Socket, server: net.Peer, packet: List<u8> }
-
-fn read_request(name: Str) -> List<u8> { concat([[0, 1], "{name}\0octet\0"]) }
-
-fn send_request(socket: net.Socket, packet: [u8]) { _ = Udp.send(socket, "10.0.0.1", 8090, packet) }
-
-fn receive(socket: net.Socket) -> (net.Peer, List<u8>) {
-  var packet = List<u8>()
-  :ok(_, sender) =
-    tasks.limit_waits(5s, () => Udp.receive(socket, edit packet, 516)) else panic("no answer")
-  (sender, packet)
-}
-
-// Sends a request from a new port.
-fn ask_with(device: Str, request: [u8]) -> Download {
-  host(device).run_function(() => {
-    socket = net.listen_udp("0.0.0.0", 0)
-    send_request(socket, request)
-    (server, packet) = receive(socket)
-    Download { socket, server, packet }
-  })
-}
-
-fn ask(device: Str, name: Str) -> Download { ask_with(device, read_request(name)) }
-
-// Returns the release and the name of the whole file that came, or else the error's code.
-fn Download.finish(self, pace: Duration = 0s) -> Text {
-  var received = List<u8>(), packet = @packet
-  loop {
-    if packet[..] is [0, 5, 0, code, ..] { return "error {code}" }
-    if packet[3] == received.size / 512 + 1 {
-      received.extend(packet[4..])
-      pause(pace)
-      _ = Udp.reply(@socket, @server, [0, 4, 0, packet[3]])
-    }
-
-    if packet.size < 516 { break }
-    packet = receive(@socket).1
-  }
-
-  text = received.utf8_lossy()
-  words = text.words().list()
-  expect text == contents(words[0], words[1])
-  "{words[0]} {words[1]}"
-}
-
-fn fetch(device: Str, name: Str) -> Text { ask(device, name).finish() }
 
 test "a boot stays on its release through a promotion, until the device pauses for the gap" {
   with_server(() => {
