@@ -13,18 +13,20 @@ const max_opens = 3
 
 // Opens the file that a name leads to. Also returns that file's own path, which meets no link.
 pub fn open(release: io.Folder, name: Str) -> (io.File, Text) {
-  var path: Text = name
-  for _ in 0..max_opens {
+  var path: Text = name, opens = 0
+  loop {
+    opens += 1
+
     // This refuses a name with an empty, `.` or `..` part before it looks for any link.
-    file = release.open(path) catch io.Error { reason: :link, .. } {
+    file = release.open(path) catch e {
+      // A link on the way is reported as :denied if the disk fails as it's being identified.
+      if e.reason is not :link | :denied or opens == max_opens { fail e }
       path = resolve(release, name)
       continue
     }
 
     return (file, path)
   }
-
-  fail release.error(name, :link)
 }
 
 // Returns the path of the regular file that a name leads to. Fails with :link if there are too many

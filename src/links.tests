@@ -115,3 +115,31 @@ test "a file of the release is opened just when the system would follow its name
     }
   }
 }
+
+test "a failing disk is never taken for a missing file or a bad link" {
+  link("deep", "a/a")
+  link("a/a/up", "../f")
+  release = v1()
+  step = each(0..=40)
+  Disk.failing_calls = [step]
+  outcome = open(release, "deep/up").1 catch e { "({e.reason.name})" }
+  expect outcome == "a/f" or (outcome == "(other)" and step < 40)
+}
+
+test "a name that meets no link is answered as a plain open is, whatever the modes" {
+  file_details.make_pipe("boot/v1/a/pipe", each(0o644, 0))
+  file_details.chmod(
+    system.any_path("boot/v1/{each("f", "a", "a/f", "a/a")}"),
+    each(0, 0o100, 0o400, 0o700),
+  )
+  for name in ["f", "f/x", "a", "a/f", "a/a", "a/a/f", "a/pipe", "a/none", "none/f", "a/../f", ""] {
+    plain: Text = {
+      _ = v1().open(name)
+      name
+    } catch e {
+      "({e.reason.name})"
+    }
+
+    expect follow(name) == plain
+  }
+}

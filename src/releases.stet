@@ -6,6 +6,7 @@ import system { FileTime }
 import tasks
 import unix { FileInfo, Metadata }
 import ./image { Image }
+import ./links
 import ./staging
 
 const pointer_file = "current"
@@ -20,6 +21,9 @@ pub data Release { name: Text, folder_id: FolderId }
 // A disk may give a removed folder's numbers to the very next one, unless it's still open. The time
 // of its creation tells the two apart, where the system reports that.
 pub data FolderId { device: Int, inode: Int, created: Int? }
+
+// Where an opened file was found. The path meets no link, so changing a link doesn't affect it.
+data Place { folder: io.Folder, path: Text }
 
 pub data NoSuchRelease { name: Text }
 
@@ -109,13 +113,13 @@ pub fn open_current(root: Path, file_name: Str) -> Image {
   loop {
     release = current_name(root)
     opened_at = Clock.now()
-    (file, metadata, folder) = open_in(root, release, none, file_name) catch e {
+    (file, metadata, place) = open_in(root, release, none, file_name) catch e {
       if current_name(root) == release { fail e }
       continue
     }
 
     if current_name(root) != release { continue }
-    wait_until_settled(folder, file_name, metadata.modified, opened_at)
+    wait_until_settled(place, metadata.modified, opened_at)
     return Image.new(release, file, metadata)
   }
 }
@@ -156,8 +160,8 @@ pub fn open_pinned(root: Path, release: Release, file_name: Str) -> Image {
   }
 
   opened_at = Clock.now()
-  (file, metadata, folder) = open_in(root, release.name, release.folder_id, file_name)
-  wait_until_settled(folder, file_name, metadata.modified, opened_at)
+  (file, metadata, place) = open_in(root, release.name, release.folder_id, file_name)
+  wait_until_settled(place, metadata.modified, opened_at)
   Image.new(release.name, file, metadata)
 }
 
@@ -198,7 +202,7 @@ fn open_in(
   release: Str,
   folder_id: FolderId?,
   file_name: Str,
-) -> (io.File, Metadata, io.Folder) {
+) -> (io.File, Metadata, Place) {
   claim if succeeds { was_opened_in(root, release, file_name, result.0) }
 
   // The state that a transfer holds its file to is from before the test for a writer.
@@ -210,27 +214,21 @@ fn open_in(
     fail NoRelease { cause: folder.error("", :changed) }
   }
 
-  path = path_of(file_name)
-  file = folder.open(path)
+  (file, path) = links.open(folder, path_of(file_name))
 
   // A writer that has paused changes nothing for a transfer to notice. The metadata is read first,
   // so that one who opens the file after this test is noticed by its size or its time.
   metadata = file_details.metadata_of(file)
   if folder.is_open_for_writing(path) == true { fail file.error(:busy) }
-  (file, metadata, folder)
+  (file, metadata, Place { folder, path })
 }
 
 // If a file had only just been written when it was opened, its next write may not move its time. So
 // it's tested for a writer again, once any write would.
-fn wait_until_settled(
-  take folder: io.Folder,
-  file_name: Str,
-  modified: FileTime,
-  opened_at: Moment,
-) {
+fn wait_until_settled(take place: Place, modified: FileTime, opened_at: Moment) {
   if FileTime.of(opened_at - disk_tick) < modified < FileTime.of(Clock.now() + disk_tick) {
     _ = tasks.sleep(disk_tick)
-    path = path_of(file_name)
+    Place { folder, path } = place
     if folder.is_open_for_writing(path) == true { fail folder.error(path, :busy) }
   }
 }
