@@ -56,6 +56,8 @@ release that has boots.
 - A link counts toward the 8 each time that a name passes through it.
 - A link's target may have doubled slashes, and needn't be UTF-8. One that goes on past a file or a
   missing name, even by `..` or a last slash, leads to nothing.
+- A target may leave its release only to come straight back, through the folders above it, or by an
+  absolute `--root` as that was given. The first needs /proc on Linux. Any other way gets error 2.
 - A name that meets a link and leads to a pipe, a socket or a device gets error 2. So does one that
   leads out of the release, whether to a file, a folder or nothing.
 - With no current release, or a failing disk, a device gets error 0 and not "file not found".

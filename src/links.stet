@@ -4,6 +4,7 @@ import file_details
 import io
 import system
 import tasks
+import unix { FileInfo }
 
 const max_links = 8
 
@@ -41,7 +42,11 @@ fn resolve(release: io.Folder, name: Str) -> Text {
     match part {
       "" | "." => {}
       ".." if not trail.names.is_empty() => trail.go_up()
-      ".." | "/" => fail release.error(name, :link)
+      ".." | "/" => {
+        ahead.push(part)
+        if not skip_detour(release, edit ahead) { fail release.error(name, :link) }
+        trail = Trail {}
+      }
       else => match trail.kind_of(release, part) {
         :folder => trail.enter(part)
         :link => {
@@ -57,6 +62,38 @@ fn resolve(release: io.Folder, name: Str) -> Text {
   }
 
   fail release.error(name, :is_folder)
+}
+
+// Takes the parts that lead out of the release and straight back to its top, and returns false if
+// they go anywhere else. It goes by their names alone, so no answer depends on what's outside.
+fn skip_detour(release: io.Folder, edit ahead: List<Text>) -> Bool {
+  // The root's path, as the operator gave it, may have links of its own.
+  given = parts_of(release.name).reversed()
+  if release.name.starts_with("/") and ahead.last_items(given.size) == given {
+    ahead.truncate(ahead.size - given.size)
+    return true
+  }
+
+  home: List<Text> = match FileInfo.real_path_of(release.handle) {
+    :ok(path) => parts_of(path.trim_prefix("/"))
+    :failed(:unsupported) => return false
+    :failed(reason) => fail release.error("", reason)
+  }
+
+  var depth = home.size
+  while ahead.pop() is some(part) {
+    match part {
+      "" | "." => {}
+      "/" => depth = 0
+      ".." => if depth > 0 { depth -= 1 }
+      _ if home.get(depth) == part => depth += 1
+      else => return false
+    }
+
+    if depth == home.size { return true }
+  }
+
+  false
 }
 
 // The first part of an absolute path is "/".

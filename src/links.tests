@@ -78,6 +78,36 @@ test "a link can't lead out of its release, whatever is there" {
   expect follow("l") == "(link)" and follow("l/f") == "(link)"
 }
 
+test "a target may go out of its release and straight back in" {
+  link(
+    "a/l",
+    each(
+      "../../v1/f",
+      "../../../boot/./v1//f",
+      "/here/boot/v1/f",
+      "/../here/../here/boot/v1/a/../f",
+    ),
+  )
+  link("up", "..")
+  expect follow("a/l") == "f" and follow("up/v1/up/v1/a/f") == "a/f"
+}
+
+test "a target can't come back by way of anything else that's outside" {
+  link("../alias", "v1")
+  link("l", each("../alias/f", "../v10/../v1/f", "../none/../v1/f", "/v1/f", "../v1/../f"))
+  expect follow("l") == "(link)"
+}
+
+test "an absolute target may spell the root as the operator did" {
+  file_details.make_symlink("boot", "tftp")
+  link("a/l", each("/here/tftp/v1/f", "/here/boot/v1/f"))
+  link("out", each("/here/tftp/v10/f", "/here/tftp/v1/../f"))
+  release =
+    io.Folder.open_to_read(system.any_path(each("/here/tftp", "/here/tftp/"))).subfolder("v1")
+  expect open(release, "a/l").1 == "f"
+  expect open(release, "out") fails io.Error { reason: :link, .. }
+}
+
 test "a pipe is refused as a link only if its name meets one" {
   file_details.make_pipe("boot/v1/a/pipe", 0o644)
   link("p", "a/pipe")
@@ -93,9 +123,25 @@ table Part | spelling: Str {
   y        | "y"
   up       | ".."
   same     | "."
+  release  | "v1"
 }
 
 type Parts = List<Part> where 1 <= it.size <= 3
+
+// Counts the links in a path that the system can follow.
+fn count_links(folder: Str, path: Str) -> Int {
+  var at: Text = folder, count = 0
+  for part in path.split('/').filter(part => part != ".") {
+    next = system.any_path("{at}/{part}")
+    if file_details.metadata(next, follow: false)?.kind == :link {
+      count += 1 + count_links(at, file_details.link_target(next).utf8_lossy())
+    }
+
+    at += "/{part}"
+  }
+
+  count
+}
 
 test "a file of the release is opened just when the system would follow its name there" (
   targets: [Parts; 4],
@@ -109,6 +155,7 @@ test "a file of the release is opened just when the system would follow its name
       contents = io.read_text(system.any_path("boot/v1/{start}{rest}")) catch _ { "" }
       outcome = follow("{start}{rest}")
       match contents.strip_prefix("boot/v1/") {
+        some(_) if count_links("boot/v1", "{start}{rest}") > 8 => expect outcome == "(link)"
         some(path) => expect outcome == path
         none => expect outcome.starts_with("(")
       }
