@@ -12,56 +12,74 @@ const max_links = 8
 // been replaced by a link in between.
 const max_opens = 3
 
-// Opens the file that a name leads to. Also returns that file's own path, which meets no link.
-pub fn open(release: io.Folder, name: Str) -> (io.File, Text) {
-  var path: Text = name, opens = 0
+// Links can lead 16,000 folders down. Looking each part up from the top would then take minutes,
+// and keeping each folder open would use up descriptors. So one is kept open for this much path.
+const bytes_per_base = 512
+
+// Somewhere in a release. The path meets no link, and is from `folder()`.
+pub type Place { release: io.Folder, bases: List<Base> = [], pub readonly path: Text }
+
+// An open folder on the way to a place, and its path from the one before.
+type Base { folder: io.Folder, path: Text }
+
+pub fn Place.folder(self) -> read io.Folder {
+  if @bases.last() is some(base) { base.folder } else { @release }
+}
+
+// Opens the file that a name leads to, and also returns where that file is.
+pub fn open(take release: io.Folder, name: Str) -> (io.File, Place) {
+  var place = Place { release, path: name }, opens = 0
   loop {
     opens += 1
 
     // This refuses a name with an empty, `.` or `..` part before it looks for any link.
-    file = release.open(path) catch e {
+    file = place.folder().open(place.path) catch e {
       // A link on the way is reported as :denied if the disk fails as it's being identified.
       if e.reason is not :link | :denied or opens == max_opens { fail e }
-      path = resolve(release, name)
+      place.walk_to(name)
       continue
     }
 
-    return (file, path)
+    return (file, place)
   }
 }
 
-// Returns the path of the regular file that a name leads to. Fails with :link if there are too many
-// links, or if they lead out of the release or to a special file.
-fn resolve(release: io.Folder, name: Str) -> Text {
-  var trail = Trail {}, links_met = 0
+// Goes from the top to the regular file that a name leads to. Fails with :link if there are too
+// many links, or if they lead out of the release or to a special file.
+fn Place.walk_to(edit self, name: Str) {
+  @go_to_top()
   var ahead = parts_of(name).reversed()  // The next part is the last.
+  var links_met = 0
   while ahead.pop() is some(part) {
     // A target may have thousands of parts.
-    if not tasks.yield_now() { fail release.error(name, :canceled) }
+    if not tasks.yield_now() { fail @release.error(name, :canceled) }
 
     match part {
       "" | "." => {}
-      ".." if not trail.names.is_empty() => trail.go_up()
+      ".." if not @is_at_top() => @go_up()
       ".." | "/" => {
         ahead.push(part)
-        if not skip_detour(release, edit ahead) { fail release.error(name, :link) }
-        trail = Trail {}
+        if not skip_detour(@release, edit ahead) { fail @release.error(name, :link) }
+        @go_to_top()
       }
-      else => match trail.kind_of(release, part) {
-        :folder => trail.enter(part)
+      else => match @kind_of(part) {
+        :folder => @enter(part)
         :link => {
-          if links_met == max_links { fail release.error(name, :link) }
+          if links_met == max_links { fail @release.error(name, :link) }
           links_met += 1
-          ahead.append(parts_of(trail.target_of(release, part)).reversed())
+          ahead.append(parts_of(@target_of(part)).reversed())
         }
-        _ if not ahead.is_empty() => fail release.error(trail.path_to(part), :not_folder)
-        :file => return trail.path_to(part)
-        else => fail release.error(name, :link)
+        _ if not ahead.is_empty() => fail @folder().error(@path_to(part), :not_folder)
+        :file => {
+          @path = @path_to(part)
+          return
+        }
+        else => fail @release.error(name, :link)
       }
     }
   }
 
-  fail release.error(name, :is_folder)
+  fail @release.error(name, :is_folder)
 }
 
 // Takes the parts that lead out of the release and straight back to its top, and returns false if
@@ -103,27 +121,38 @@ fn parts_of(path: Str) -> List<Text> {
   parts
 }
 
-// The real folders from a release's top down to where a walk has got to.
-type Trail { names: List<Text> = [] }
+fn Place.is_at_top(self) -> Bool { @bases.is_empty() and @path.is_empty() }
 
-fn Trail.enter(edit self, name: Str) { @names.push(name) }
-
-fn Trail.go_up(edit self) { _ = @names.pop() }
-
-fn Trail.path_to(self, name: Str) -> Text {
-  if @names.is_empty() { name } else { "{@names.join("/")}/{name}" }
+fn Place.go_to_top(edit self) {
+  @bases.clear()
+  @path.clear()
 }
 
-fn Trail.kind_of(self, release: io.Folder, name: Str) -> system.FileKind {
+fn Place.enter(edit self, name: Str) {
+  @path = @path_to(name)
+  if @path.size >= bytes_per_base {
+    folder = @folder().subfolder(@path)
+    @bases.push(Base { folder, path: replace(edit @path, "") })
+  }
+}
+
+fn Place.go_up(edit self) {
+  if @path.is_empty() and @bases.pop() is some(base) { @path = base.path }
+  @path.truncate(@path.find_last('/') else 0)
+}
+
+fn Place.path_to(self, name: Str) -> Text {
+  if @path.is_empty() { name } else { "{@path}/{name}" }
+}
+
+fn Place.kind_of(self, name: Str) -> system.FileKind {
   path = @path_to(name)
-  release.stat(path)?.kind else fail release.error(path, :missing)
+  @folder().stat(path)?.kind else fail @folder().error(path, :missing)
 }
 
-fn Trail.target_of(self, release: io.Folder, name: Str) -> Text {
-  target = file_details.link_target_in(
-    release,
-    @path_to(name),
-  ) catch io.Error { reason: :invalid, .. } {
+fn Place.target_of(self, name: Str) -> Text {
+  target = file_details.link_target_in(@folder(), @path_to(name)) catch e {
+    if e.reason is not :invalid { fail e }
     return name  // It has just stopped being a link, so it's looked at again.
   }
 

@@ -21,9 +21,10 @@ fn link(name: Str, target: Str) {
 
 // Returns the path in v1 of the file that was opened, or else the reason.
 fn follow(name: Str) -> Text {
-  (file, path) = open(v1(), name) catch e { return "({e.reason.name})" }
-  expect file.read_all() == "boot/v1/{path}".bytes
-  path
+  (file, place) = open(v1(), name) catch e { return "({e.reason.name})" }
+  contents = file.read_all()
+  expect contents == place.folder().read(place.path)
+  contents.utf8_lossy().strip_prefix("boot/v1/") else panic("a file outside the release was opened")
 }
 
 test "a target is taken from the folder that really holds its link" {
@@ -102,10 +103,20 @@ test "an absolute target may spell the root as the operator did" {
   file_details.make_symlink("boot", "tftp")
   link("a/l", each("/here/tftp/v1/f", "/here/boot/v1/f"))
   link("out", each("/here/tftp/v10/f", "/here/tftp/v1/../f"))
-  release =
-    io.Folder.open_to_read(system.any_path(each("/here/tftp", "/here/tftp/"))).subfolder("v1")
-  expect open(release, "a/l").1 == "f"
-  expect open(release, "out") fails io.Error { reason: :link, .. }
+  root = io.Folder.open_to_read(system.any_path(each("/here/tftp", "/here/tftp/")))
+  expect open(root.subfolder("v1"), "a/l").1.path == "f"
+  expect open(root.subfolder("v1"), "out") fails io.Error { reason: :link, .. }
+}
+
+test "a target can go down past folders that are kept open, and back up any part of the way" {
+  step = "w".repeat(200) + "/"
+  for depth in 1..=7 {
+    Fs.write_file("boot/v1/{step.repeat(depth)}f", "boot/v1/{step.repeat(depth)}f")
+  }
+
+  back = each(0..=8)
+  link("l", step.repeat(7) + "../".repeat(back))
+  expect follow("l/f") == if back == 8 { "(link)" } else { "{step.repeat(7 - back)}f" }
 }
 
 test "a pipe is refused as a link only if its name meets one" {
@@ -151,7 +162,7 @@ test "a file of the release is opened just when the system would follow its name
   }
 
   for start in ["x", "y", "a/x", "a/y"] {
-    for rest in ["", "/f", "/x", "/a/f", "/y/f"] {
+    for rest in ["", "/f", "/x", "/a/f", "/y/f", "/x/x/x/x/x/x/x/x/f"] {
       contents = io.read_text(system.any_path("boot/v1/{start}{rest}")) catch _ { "" }
       outcome = follow("{start}{rest}")
       match contents.strip_prefix("boot/v1/") {
@@ -169,7 +180,7 @@ test "a failing disk is never taken for a missing file or a bad link" {
   release = v1()
   step = each(0..=40)
   Disk.failing_calls = [step]
-  outcome = open(release, "deep/up").1 catch e { "({e.reason.name})" }
+  outcome = open(release, "deep/up").1.path catch e { "({e.reason.name})" }
   expect outcome == "a/f" or (outcome == "(other)" and step < 40)
 }
 

@@ -6,7 +6,7 @@ import system { FileTime }
 import tasks
 import unix { FileInfo, Metadata }
 import ./image { Image }
-import ./links
+import ./links { Place }
 import ./staging
 
 const pointer_file = "current"
@@ -21,9 +21,6 @@ pub data Release { name: Text, folder_id: FolderId }
 // A disk may give a removed folder's numbers to the very next one, unless it's still open. The time
 // of its creation tells the two apart, where the system reports that.
 pub data FolderId { device: Int, inode: Int, created: Int? }
-
-// Where an opened file was found. The path meets no link, so changing a link doesn't affect it.
-data Place { folder: io.Folder, path: Text }
 
 pub data NoSuchRelease { name: Text }
 
@@ -214,13 +211,13 @@ fn open_in(
     fail NoRelease { cause: folder.error("", :changed) }
   }
 
-  (file, path) = links.open(folder, path_of(file_name))
+  (file, place) = links.open(folder, path_of(file_name))
 
   // A writer that has paused changes nothing for a transfer to notice. The metadata is read first,
   // so that one who opens the file after this test is noticed by its size or its time.
   metadata = file_details.metadata_of(file)
-  if folder.is_open_for_writing(path) == true { fail file.error(:busy) }
-  (file, metadata, Place { folder, path })
+  check_no_writer(place)
+  (file, metadata, place)
 }
 
 // If a file had only just been written when it was opened, its next write may not move its time. So
@@ -228,9 +225,14 @@ fn open_in(
 fn wait_until_settled(take place: Place, modified: FileTime, opened_at: Moment) {
   if FileTime.of(opened_at - disk_tick) < modified < FileTime.of(Clock.now() + disk_tick) {
     _ = tasks.sleep(disk_tick)
-    Place { folder, path } = place
-    if folder.is_open_for_writing(path) == true { fail folder.error(path, :busy) }
+    check_no_writer(place)
   }
+}
+
+// This goes by the file's own path, since a link to it may have been changed.
+fn check_no_writer(place: Place) {
+  folder = place.folder()
+  if folder.is_open_for_writing(place.path) == true { fail folder.error(place.path, :busy) }
 }
 
 // Many devices begin a name with a slash, by which they mean the top of what's served.
