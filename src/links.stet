@@ -28,6 +28,35 @@ pub fn Place.folder(self) -> read io.Folder {
 
 // Opens the file that a name leads to, and also returns where that file is.
 pub fn open(take release: io.Folder, name: Str) -> (io.File, Place) {
+  // None of these can leave the folder that it's given, and the release is the only one to start
+  // from.
+  claim never uses files except [
+    io.Folder.open,
+    io.Folder.stat,
+    io.Folder.subfolder,
+    file_details.link_target_in,
+    FileInfo.real_path_of,
+  ]
+
+  // The name is first opened just as it is. If that works, or fails in a way that no link causes,
+  // nothing else is tried.
+  claim before io.Folder.open(folder, path) {
+    if io.Folder.open.calls.size == 0 {
+      identical(folder, old release) and path == name
+    } else {
+      io.Folder.open never returned _
+        and every io.Folder.open(_, _) failed e { e.reason is :link | :denied }
+    }
+  }
+
+  claim if succeeds {
+    any io.Folder.open(folder, path) returned file {
+      identical(file, result.0) and identical(folder, result.1.folder()) and path == result.1.path
+    }
+  }
+
+  claim Place.walk_to.calls.size <= 2
+
   var place = Place { release, path: name }, opens = 0
   loop {
     opens += 1
@@ -47,6 +76,8 @@ pub fn open(take release: io.Folder, name: Str) -> (io.File, Place) {
 // Goes from the top to the regular file that a name leads to. Fails with :link if there are too
 // many links, or if they lead out of the release or to a special file.
 fn Place.walk_to(edit self, name: Str) {
+  claim file_details.link_target_in.calls.size <= 8
+
   @go_to_top()
   var ahead = parts_of(name).reversed()  // The next part is the last.
   var links_met = 0

@@ -152,7 +152,8 @@ pub fn open_pinned(root: Path, release: Release, file_name: Str) -> Image {
     result.release == release.name and was_opened_in(root, release.name, file_name, result.file)
   }
 
-  claim before io.Folder.open(folder, _) {
+  claim never uses io.Folder.open except [links.open]
+  claim before links.open(folder, _) {
     any id_of(seen) returned id { identical(seen, folder) and id == release.folder_id }
   }
 
@@ -206,6 +207,13 @@ fn open_in(
   claim file_details.metadata_of.calls.size <= 1
   claim before io.Folder.is_open_for_writing(_, _) { file_details.metadata_of returned _ }
 
+  // That test is of the file itself, since the system can't tell of a link.
+  claim before io.Folder.is_open_for_writing(parent, path) {
+    any links.open(_, _) returned opened {
+      identical(parent, opened.1.folder()) and path == opened.1.path
+    }
+  }
+
   folder = open_folder(root, release)
   if folder_id is some(expected) and id_of(folder) != expected {
     fail NoRelease { cause: folder.error("", :changed) }
@@ -246,12 +254,12 @@ pub spec fn is_named_current(root: Path, release: Str) -> Bool {
     and is_root(root, top)
 }
 
-// This very handle came from opening that name in that release's folder.
+// This very handle came from opening that name in that release's folder, by any links it meets.
 pub spec fn was_opened_in(root: Path, release: Str, file_name: Str, file: io.File) -> Bool {
   any io.Folder.subfolder(top, name) returned folder {
-    is_root(root, top) and name == release and any io.Folder.open(parent, path) returned opened {
+    is_root(root, top) and name == release and any links.open(parent, path) returned opened {
       identical(parent, folder)
-        and identical(opened, file)
+        and identical(opened.0, file)
         and (file_name.bytes == path.bytes or file_name.bytes == ['/'] + path.bytes)
     }
   }
