@@ -48,6 +48,28 @@ A file is read once through before the first answer, to take a checksum of each 
 about 0.2 s for 512 MiB that's in the cache, and memory of 1/64 of its size. Transfers of one file
 that overlap share both.
 
+## Symbolic links
+
+If a requested name meets a link, as its last part or as a folder on the way, the device is sent the
+file that the name leads to. A relative target is taken from the folder that really holds the link.
+It may have `.` and `..` parts, though the name that a device sends may not.
+
+| The name | Its answer |
+|-|-|
+| leads to nothing, or to a folder | error 1, so that a boot loader tries its next choice |
+| leads to a file that's open for writing, or the disk fails | error 0 |
+| needs more than 8 links in all, or meets a loop | error 2 |
+| **leads out of its release,** even to another release | error 2 |
+| meets a link and can't be served for any other reason | error 2 |
+
+So to share a file between releases, use a hard link or a copy. A target may go out and straight back
+in, as `/tmp/boot/v1/fw.bin` and `../v1/fw.bin` do in v1, but it stops working in a copy named v2.
+`promote` doesn't check where links lead, and they aren't listed in SHA256SUMS.
+
+Changing or removing a link has no effect on a running transfer. Other devices are served while links
+are being followed. Eight of the longest targets take about 20 ms, or a second if they lead 16,000
+folders down. Meanwhile the request holds one more file descriptor for each 512 bytes of its path.
+
 ## Keeping a boot on one release
 
 Each file of a boot is a transfer of its own, so a promotion can fall between a device's kernel and
@@ -57,7 +79,8 @@ its root file system. `serve --boot-gap SECONDS`, from 1 to 3,600, prevents that
   asks for and isn't refused. Its other files then come from that release, whatever is promoted.
 - The boot ends SECONDS after its last transfer ended or its last read request was refused.
 - Asking for the first file again means that the device has restarted, and begins a new boot. So a
-  rollback reaches a device that keeps crashing.
+  rollback reaches a device that keeps crashing. That goes by the name that was asked for, so asking
+  for the same file by another name isn't a restart.
 - Once a boot's release is removed, its other requests get error 0, even if its name is used again.
 
 Add `--status-port N`, and `status --port N` prints each boot's address and release, oldest first.
@@ -105,11 +128,15 @@ and the file or line at fault.
 
 ## What's proved
 
-Of the data that a device is sent (src/server.stet, transfer.stet, releases.stet and image.stet):
+Of the data that a device is sent (src/server.stet, transfer.stet, releases.stet, links.stet and
+image.stet):
 - Every data packet goes to the device that asked, and is from the one file that was opened for its
   request. A running transfer opens no file.
-- That file was opened under the name that the request gave, in the folder of the release that
+- That file was looked up by the name that the request gave, from the folder of the release that
   `current` named both just before and just after. In a boot, it's the boot's release instead.
+- The lookup opens nothing outside that folder. It first opens the name just as it is, and goes on
+  only if that meets a link or is denied. It then follows the name at most twice, and reads at most 8
+  links each time. That this leads to the right file of the release, and ends, is only tested.
 - Each block goes out under its own number. It's the right piece of that file, if nobody writes to
   the file. A burst's blocks are handed to the socket in order, and none is left out.
 - The server sends only the blocks that the window asks for, tells the window of each burst, and
@@ -145,7 +172,8 @@ Of the rest:
 - To pass, a regular file besides the list must have been found. If a list was found, each regular
   file that was found is in it, and each listed file was opened in the release and gave its line's
   checksum. Finding the files, reading the list and working out a checksum are only tested.
-- A request reads its file's size and time before it tests for a writer.
+- A request reads its file's size and time before it tests for a writer. That test is of the path
+  that the file was opened by, and not of a link to it.
 - The table of running transfers never has more than 1,000 for one address.
 - A transfer doesn't start while that table has one that sends another file to the same port.
 
@@ -173,7 +201,9 @@ which catches accidents, but not a forgery.
 - That a valid request is answered and its whole file arrives, what a refusal says, how the mode and
   the options are read, and that the server keeps to the window's times.
 - That a loss in the middle of a window is mended without waiting for the timeout.
-- That a name with `..` or a link is refused, and that a transfer outlasts promotions and removals.
+- That a name with `..` is refused, and that a transfer outlasts promotions, removals and changed links.
+- Where links lead, against the simulated system's own way of following them. That a request gets the
+  old file or the new wherever a link is replaced among its steps, and that no chain holds up others.
 - That a repeated request is ignored, and that silent devices don't hold up others.
 - That a transfer is in the table under the right port and file until it ends, and that it makes way
   for a device that starts over, even when two do so at once.
@@ -198,4 +228,5 @@ which catches accidents, but not a forgery.
 - On the built program: curl as a client, a 70 MiB image, a crowd that asks for one of 1 GiB,
   downloads with losses while releases come and go, files overwritten in place, 500 silent devices,
   running out of file descriptors, 2,000 boots with 256 of them, more releases in use than there are
-  descriptors, and lists from `sha256sum`. These scripts need that, GNU `stat` and Python 3.
+  descriptors, the longest chains of links, and lists from `sha256sum`. These scripts need that, GNU
+  `stat` and Python 3.
