@@ -130,20 +130,20 @@ and the file or line at fault.
 
 Of the data that a device is sent (src/server.stet, transfer.stet, releases.stet, links.stet and
 image.stet):
-- Every data packet goes to the device that asked, and is from the one file that was opened for its
-  request. A running transfer opens no file.
+- Every data packet of a transfer goes to the device that asked, and is from the one file that was
+  opened when that transfer began. A running transfer opens no file.
 - That file was looked up by the name that the request gave, from the folder of the release that
   `current` named both just before and just after. In a boot, it's the boot's release instead.
 - The lookup opens nothing outside that folder. It first opens the name just as it is, and goes on
   only if that meets a link or is denied. It then follows the name at most twice, and reads at most 8
   links each time. That this leads to the right file of the release, and ends, is only tested.
 - Each block goes out under its own number. It's the right piece of that file, if nobody writes to
-  the file. A burst's blocks are handed to the socket in order, and none is left out.
-- The server sends only the blocks that the window asks for, tells the window of each burst, and
-  passes on only the device's own acknowledgments. A transfer is finished, or dropped for silence,
-  only when the window says so.
+  the file and the transfer has its true size. That it has the true size is only tested.
+- Blocks go out in bursts. A burst's blocks are handed to the socket in order, and none is left out.
+- The window's rules, below, alone decide which blocks are sent, and when a transfer is finished or
+  dropped for silence. They're told of every burst, and of no acknowledgment but the device's own.
 
-Of the window's decisions about what to send and when (src/window.stet and pace.stet):
+Of the window's rules about what to send and when (src/window.stet and pace.stet):
 - No block is skipped. Only a block that was sent can be acknowledged, and a transfer finishes only
   when its last block is. However stale an acknowledgment is, up to 65,535 blocks, nothing past the
   block that it meant is taken to have arrived.
@@ -157,10 +157,13 @@ Of the window's decisions about what to send and when (src/window.stet and pace.
   the device has made between acknowledgments with no burst in between.
 
 Of boots (src/boots.stet, releases.stet and status.stet):
-- While the table has a boot that's going on, a request from its address for any file but the first
-  is given that boot's release. The file is opened in a folder with that release's name and identity.
-  That an identity tells a new folder from a removed one is only tested.
-- A new boot is in the table before the last reading of `current`, which names its release.
+- The server keeps a table of boots. While a boot is going on, the table gives that boot's release for
+  any file but its first. That it records the first file, and is asked about the right name at the
+  right time, is only tested.
+- The file is then opened in a folder with that release's name and identity. That an identity tells
+  a new folder from a removed one is only tested.
+- A new boot is put in the table, and `current` is then seen to still name its release, before its
+  first file is opened.
 - One device's request never changes another's release, and tidying drops no boot that's going on.
 - The table's list has every boot that's going on. Sending and printing it are only tested.
 - The status port does nothing to the table but list it, and uses no file.
@@ -168,7 +171,8 @@ Of boots (src/boots.stet, releases.stet and status.stet):
 Of the rest:
 - Serving never changes a file.
 - A promotion writes nothing but `current`, and only after it has synced the release. It writes
-  nothing unless that release has passed its checks, and a second look after the sync.
+  nothing unless that release has passed its checks, and a second look after the sync. That the
+  second look notices a change is only tested.
 - To pass, a regular file besides the list must have been found. If a list was found, each regular
   file that was found is in it, and each listed file was opened in the release and gave its line's
   checksum. Finding the files, reading the list and working out a checksum are only tested.
@@ -176,6 +180,10 @@ Of the rest:
   that the file was opened by, and not of a link to it.
 - The table of running transfers never has more than 1,000 for one address.
 - A transfer doesn't start while that table has one that sends another file to the same port.
+
+**It isn't proved that a device gets the file that it last asked for.** If it uses a port again while
+an earlier transfer to that port is running, it may take that transfer's blocks for the answer. It
+can then get the wrong file, or a boot of two releases. REVIEWS.md has two such bugs.
 
 These proofs say what may be sent, and not that a request is ever answered. They take on trust that
 an open file stays the same file, and that `io.Folder` lets no name lead out of a folder. Outside a
