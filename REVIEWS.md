@@ -79,3 +79,87 @@ README.md or NOTES.md names each of these. I tried them, and they could hurt.
 - Promoting odd names, a link, and a release with a pipe, a loop and a dangling link.
 
 I didn't try very slow devices, a datagram that's 65,536 blocks late, another user, NFS or FAT.
+
+## 2027-01-06, of 1bdf35c
+
+A second review of the same code, so the bugs above still stand. It found five more, each seen on the
+built program, and numbered on from those. In every case v1 is current at first.
+
+### Bugs, worst first
+
+6. **A rollback may never reach a device that keeps crashing, or may give it two releases.**
+   - Input: the server has `--boot-gap 30`. v1 has `default` and `k`, and v2 also has `board`. A boot
+     loader asks for `board`, then for `default` if that's not found, and then for `k`. The device
+     restarts every 5 s, and each request is from a new port. It boots once, v2 is promoted, it boots
+     twice, and v1 is promoted again.
+   - Right: it next boots from v1. By README.md, "a rollback reaches a device that keeps crashing",
+     and none of the limits that it lists applies.
+   - Seen: it got v2's `board` and `k` on all 13 further restarts, over twice the gap, and `status`
+     kept listing v2. Once v2 was removed, it got error 0.
+   - A loader that asks for an optional `env`, which only v2 has, and then for `k` and `d`, got
+     **v2's `env` with v1's `k` and `d`** after the same steps.
+   - The server keeps to the letter of its rule about a first file here, so the owner has a say too.
+
+7. **A device that restarts during a file of over 32 MiB can get a corrupt image, with no error.**
+   - Input: `r` has 33 MiB of random bytes. A device fetches it from port 2070 with a window of 64,
+     and crashes once it has acknowledged block 65,600. About 0.99 s later it asks again from that
+     port, here by `curl --local-port 2070`. Nothing is promoted, and no packet is lost or held back.
+   - Right: it gets `r`. No data is skipped (rule 2), and the one limit that's given for block numbers
+     is a datagram that the network holds back.
+   - Seen: curl gave a file of the right size and exited with 0, but its blocks 75 to 128 were `r`'s
+     65,611 to 65,664. Of 39 tries, 4 were corrupt, and 2 more stuck after block 1 until curl's limit
+     of 20 s. It takes close timing, and a client that accepts a block from any port, as curl 7.88 does.
+
+8. **A request for a file that another program has a lease on stops the whole server for 45 s.**
+   - Input: a program opens `k` for writing, takes a lease by `fcntl(F_SETLEASE, F_WRLCK)`, and doesn't
+     give it up when asked. A file server may hold one for a client that has gone. Device A asks for
+     `k`, while B is in the middle of `r`.
+   - Right: A gets error 0, since `k` is open for writing, and B isn't held up.
+   - Seen: B's next block came 45 s later, which is the system's time for breaking a lease. Meanwhile
+     `status` exited with 1. A lease by a program that only reads `k` stalls other devices too.
+
+9. **A quick device that loses the end of each window takes minutes over 200 KB.**
+   - Input: a device asks for 200,000 bytes with a window of 64, but its buffer keeps only the first 32
+     packets of a burst. It acknowledges a whole window, or a burst's first unexpected block, in about
+     5 ms. It acknowledges again after 5 s with no progress.
+   - Right: about 13 s, which is a timeout for each 32 blocks. By README.md, "the timeout is a second,
+     but grows for a slow device", and this one isn't slow.
+   - Seen: 143 s. The server waited 1, 2 and 4 s, and then up to 15 s between bursts, leaving a new
+     acknowledgment unanswered for 10 s. With a window of 16 and a buffer of 8 it took 234 s, and with
+     a window that fits the buffer, 0.1 s.
+   - The owner once settled that the timeout stays as it is, but that question was about slow devices.
+
+10. **A port that has asked for a missing file is still sent its previous one.**
+    - Input: a device fetches a `cfg` of 5 bytes, and its one acknowledgment is lost. It asks for
+      `none` from the same port, and gets error 1.
+    - Right: by NOTES.md, once a port asks for a different file, the old transfer "is dropped as soon
+      as it waits in vain for an acknowledgment".
+    - Seen: block 1 of `cfg` came nine more times, while a loader would be trying its next choices.
+
+### Gaps, for the owner to decide
+
+I tried each of these. None breaks a stated rule, but they could hurt.
+- **README.md's recipe removes the current release after a rollback.** While it was waiting for v1's
+  boots, v1 was promoted again. When they ended, it removed v1, and the next request got error 0.
+- **A restart of the server can mix later boots too.** It was restarted between a device's `k` and `d`,
+  and the device then kept restarting within the gap. After each later promotion, it once got the old
+  release's `k` with the new one's `d` and `r`.
+- **A device whose first file has a new name is stuck for as long as it keeps asking.** It fetched v1's
+  `k5`, and v2 was promoted. It asked for v2's `k6` each second, and got error 1 well past the gap.
+- **A slow promotion undoes a later rollback.** While `promote v3` was checking 2 GiB, `promote v1`
+  printed "promoted v1". Two seconds later, v3 was current.
+- As README.md warns, a device that takes 170 ms over each block is dropped if its window is 64.
+
+### Tried, with no fault
+
+- 288 devices with four ways of acknowledging, windows of 2 to 64, up to 3% loss, a round trip of up
+  to 100 ms and up to 30 ms a packet. Devices that take 9 s a block, or 0.6 s with a window of 16.
+- Each limit of 10 to 33 file descriptors, with links, a writer and a missing file. `status` on a
+  server that's full. 80,000 boots with the log unread, which left no descriptor open.
+- IPv6, `--host localhost`, and a second server on the same port. Empty, short and oversized packets
+  at both ports, 30,000 damaged requests, and names that imitate escaped dots and slashes.
+- 1,500 promotions on tmpfs, two thirds of them killed partway. A writer that opened a file 2.5
+  million times among requests, and one that had mapped it.
+- Lists with odd names, 300 nested folders, a release inside another, and 100,000 files, in 4 s.
+
+I didn't try another user, a memory limit, an address besides loopback, a real power cut, NFS or FAT.
