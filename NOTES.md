@@ -1,9 +1,7 @@
 # Notes
 
 ## Open questions
-- **Should a link that leads out of its release be served?** It's taken not to, since rules 1, 6, 10
-  and 11 outrank following it. So `k` to `../v1/k-5.1` gets error 2 in v2. Releases can share a file
-  by a hard link.
+None.
 
 ## Rules that must always hold
 1. A device never gets a mix of two images. Every block, resent or not, comes from the release that
