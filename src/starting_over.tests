@@ -1,7 +1,9 @@
 // These tests run the real main against a device that asks again from a port that it has used.
+import io
 import net
+import sim
 import tasks
-import server/scenarios { host, write_file }
+import server/scenarios { host, main_host, write_file }
 import ./main
 import ./site { Download, ask, contents, pause, read_request, receive, send_request }
 
@@ -106,5 +108,116 @@ test "a device whose request the network repeats goes on with its transfer, even
     }
 
     expect received == contents("v1", "k").bytes
+  })
+}
+
+type Wish = cfg | k | k_by_windows | missing | forbidden | upload
+
+fn request_for(wish: Wish) -> List<u8> {
+  match wish {
+    :cfg | :k | :missing => read_request(wish.name)
+    :k_by_windows => concat([read_request("k"), "windowsize\04\0"])
+    :forbidden => read_request("../k")
+    :upload => concat([[0, 2], "k\0octet\0"])
+  }
+}
+
+type Tenths = Int where 0 <= it <= 25
+
+type Action =
+  | ask(Wish)
+  | acknowledge  // the latest block
+  | echo         // The network repeats every acknowledgment that the device has sent.
+  | wait(Tenths)
+  | promote
+  | replace  // v1's `cfg` by a new file, which then takes 20 ms to open
+
+// A device with one port, which takes whatever comes for the answer to its latest request.
+type Device {
+  socket: net.Socket,
+  wish: Wish? = none,
+  is_repeatable: Bool = false,
+  latest: (net.Peer, u8)? = none,  // the last block that has come since it asked, and its sender
+  acknowledged: List<(net.Peer, u8)> = [],
+  senders: Set<net.Peer> = Set(),
+  left: Set<net.Peer> = Set(),  // those from before it last asked anew
+}
+
+fn Device.ask(edit self, wish: Wish) {
+  if wish != @wish or not @is_repeatable {
+    @left.add_all(@senders)
+    @latest = none
+  }
+
+  (@wish, @is_repeatable) = (wish, true)
+  send(@socket, request_for(wish))
+
+  // A block may have been on its way already.
+  for (sender, packet) in listen(@socket, 1ms) {
+    @senders.add(sender)
+    if @expects(sender, packet) { @take_in(sender, packet) } else { @left.add(sender) }
+  }
+}
+
+fn Device.listen(edit self, time: Duration) {
+  for (sender, packet) in listen(@socket, time) {
+    expect @expects(sender, packet)
+    @senders.add(sender)
+    @take_in(sender, packet)
+  }
+}
+
+fn Device.expects(self, sender: net.Peer, packet: [u8]) -> Bool {
+  not @left.has(sender) and match packet {
+    [0, 6, ..] => @wish == :k_by_windows
+    [0, 3, ..] if packet.contains("cfg") => @wish == :cfg
+    [0, 3, ..] => @wish is some(:k | :k_by_windows)
+    else => packet is [0, 5, 0, 1 | 2, ..]
+  }
+}
+
+fn Device.take_in(edit self, sender: net.Peer, packet: [u8]) {
+  if packet is [0, 6, ..] { @latest = (sender, 0) }
+  if packet is [0, 3, 0, number, ..] { @latest = (sender, number) }
+}
+
+test "a port is only sent blocks for its latest request, and that one is answered" (
+  actions: List<Action>,
+  last_wish: Wish,
+) {
+  sim.set_max_delay(0ms)
+  with_server(each("", "--boot-gap 30"), () => {
+    var device = Device { socket: host("a").run_function(() => net.listen_udp("0.0.0.0", 0)) }
+    var is_v1_current = true
+    for action in actions.first_items(20) {
+      match action {
+        :ask(wish) => device.ask(wish)
+        :acknowledge => if device.latest is some((sender, number)) {
+          acknowledge(device.socket, sender, number)
+          device.acknowledged.push((sender, number))
+          device.is_repeatable = false
+        }
+        :echo => for (sender, number) in device.acknowledged {
+          acknowledge(device.socket, sender, number)
+        }
+        :wait(tenths) => device.listen(100ms * tenths)
+        :replace => main_host().run_function(() => io.save("boot/v1/cfg", "v1 cfg"))
+        :promote => {
+          is_v1_current = not is_v1_current
+          write_file("boot/current", if is_v1_current { "v1\n" } else { "v2\n" })
+        }
+      }
+
+      device.listen(3ms)
+    }
+
+    // A repeat may be ignored just as its transfer is dropped, so a device has to ask twice.
+    for _ in 0..2 {
+      device.ask(last_wish)
+      device.listen(1200ms)
+    }
+
+    expect device.senders.size > device.left.size
+    device.listen(20s)
   })
 }
