@@ -1,6 +1,8 @@
 #!/usr/bin/env python3
 """Symbolic links on a real disk, with the longest targets that it takes."""
 import concurrent.futures
+import ipaddress
+import itertools
 import os
 import pathlib
 import resource
@@ -10,11 +12,15 @@ import time
 
 import devices
 
+# The system may give out a port twice running, and the second request could then pass for a repeat.
+ADDRESSES = itertools.count(int(ipaddress.IPv4Address("127.2.0.1")))
+
 
 def fetch(name):
     """Returns a file of one block, or else the error's code."""
     with socket.socket(socket.AF_INET, socket.SOCK_DGRAM) as link:
         link.settimeout(30)
+        link.bind((str(ipaddress.IPv4Address(next(ADDRESSES))), 0))
         link.sendto(b"\0\1%s\0octet\0" % name.encode(), devices.SERVER)
         packet, transfer = link.recvfrom(1024)
         if packet[1] == 5:
