@@ -22,6 +22,7 @@ None.
 13. Nothing that's sent to the status port can change a boot or hold up a device.
 14. Following links makes no difference to the answer for a name that meets none.
 15. No chain or loop of links can stall or stop the server.
+16. A device that has asked anew is never resent blocks of a transfer that it has left.
 
 Rules 2 and 4 assume that the network holds no datagram back for a whole 65,536 blocks. Where the
 system doesn't report when a folder was created, rule 12 assumes a spare file descriptor for each
@@ -40,8 +41,11 @@ release that has boots.
   device's answer to those repeats, and only new blocks follow. If it did mean a loss, the timeout
   resumes just past it.
 - A window size that isn't a number from 1 to 65,535 is declined, and blocks go one at a time.
-- A request that is repeated from the same port before any acknowledgment is ignored. After one, it
-  starts a new transfer.
+- A port's latest request is ignored if it's repeated before any acknowledgment. After one, it starts
+  a new transfer.
+- An upload, or a request that gets no answer from a full server, stops its port's earlier transfers
+  as any new request does. A stopped transfer doesn't even send its first block. It uses up its
+  attempts in silence, and goes on if the device acknowledges more of it meanwhile.
 - If a port asks for a different file than it's being sent, or for the same name after a promotion,
   the new transfer waits for the old one. That one is dropped as soon as it waits in vain for an
   acknowledgment. So a device that wants two files at once has to use two ports.

@@ -48,6 +48,17 @@ A file is read once through before the first answer, to take a checksum of each 
 about 0.2 s for 512 MiB that's in the cache, and memory of 1/64 of its size. Transfers of one file
 that overlap share both.
 
+## Asking again from one port
+
+Once a port makes a new request, served or refused, it's sent nothing more of its earlier transfers.
+A request that's ignored as a repeat doesn't count. If the device then acknowledges more of an earlier
+transfer, the network must have repeated a request, so that transfer goes on.
+
+**Blocks that are already on their way can't be called back.** A burst that began before the server
+read the request may arrive after it, and the device may take that for its answer. So may a refusal
+of its previous request. An acknowledgment that the request overtakes counts as a later one. To be
+safe from all these, a device has to ask from a new port each time.
+
 ## Symbolic links
 
 If a requested name meets a link, as its last part or as a folder on the way, the device is sent the
@@ -181,9 +192,8 @@ Of the rest:
 - The table of running transfers never has more than 1,000 for one address.
 - A transfer doesn't start while that table has one that sends another file to the same port.
 
-**It isn't proved that a device gets the file that it last asked for.** If it uses a port again while
-an earlier transfer to that port is running, it may take that transfer's blocks for the answer. It
-can then get the wrong file, or a boot of two releases. REVIEWS.md has two such bugs.
+**It isn't proved that a device gets the file that it last asked for.** If it uses a port again, it
+may take a block that was already on its way for the answer.
 
 These proofs say what may be sent, and not that a request is ever answered. They take on trust that
 an open file stays the same file, and that `io.Folder` lets no name lead out of a folder. Outside a
@@ -213,6 +223,7 @@ which catches accidents, but not a forgery.
 - Where links lead, against the simulated system's own way of following them. That a request gets the
   old file or the new wherever a link is replaced among its steps, and that no chain holds up others.
 - That a repeated request is ignored, and that silent devices don't hold up others.
+- That a port that keeps asking is only sent blocks for its latest request, and that one is answered.
 - That a transfer is in the table under the right port and file until it ends, and that it makes way
   for a device that starts over, even when two do so at once.
 - That a half-written file isn't served, wherever its writer comes among a request's steps.

@@ -10,7 +10,7 @@ const max_transfers_per_address = 1000
 
 const transfer_ended = tasks.Notify.new()
 
-pub shared port Admission = Transfers { admit, take_turn, mark_heard, release }
+pub shared port Admission = Transfers { admit, take_turn, mark_heard, is_left, release }
 
 // A request as it arrived, and where it came from.
 pub data Request { sender: addr.Endpoint, packet: List<u8> }
@@ -20,8 +20,18 @@ pub type Turn = send | wait | superseded
 // A place among the running transfers, which is given up however its task ends.
 pub unique type Ticket { address: Addr, id: u64 } cleanup Admission.release(address, id)
 
-// Until a device is heard from, it may not have heard from us, and may repeat its request.
-type Entry { id: u64, port: u16, repeatable: Request?, file: FileId? = none }
+type Entry {
+  id: u64,
+  port: u16,
+  repeatable: Request?,   // Until a device is heard from, it may not have heard from us.
+  is_left: Bool = false,  // The device has asked anew, and has acknowledged no more of this since.
+  file: FileId? = none,
+}
+
+fn Entry.leave(edit self) {
+  @repeatable = none
+  @is_left = true
+}
 
 // An address's entries are in the order of their requests.
 pub type Transfers { by_address: Map<Addr, List<Entry>> = Map(), next_id: u64 = 0 }
@@ -34,8 +44,14 @@ pub fn Transfers.new() -> Transfers { Transfers {} }
 pub fn Transfers.admit(edit self, request: Request) -> Ticket? {
   address = request.sender.address
   edit entries = @by_address.get_or_insert(address, [])
-  if entries.size >= max_transfers_per_address { return none }
   if entries.any(entry => entry.repeatable == request) { return none }
+
+  // The device will take whatever comes next for its answer, even if this request gets none.
+  for edit entry in entries {
+    if entry.port == request.sender.port { entry.leave() }
+  }
+
+  if entries.size >= max_transfers_per_address { return none }
 
   id = @next_id
   @next_id +%= 1
@@ -57,7 +73,7 @@ pub fn wait_for_turn(ticket: Ticket, file: FileId) -> Bool {
   turn is :send
 }
 
-// A device that starts over is still sent blocks by the transfer that it left, and some clients
+// A device may go on with a transfer after its port has asked for another file, and some clients
 // take a block from any port. So a port is sent one file at a time, and the later request prevails.
 pub fn Transfers.take_turn(edit self, ticket: Ticket, file: FileId) -> Turn {
   claim if result is :send {
@@ -79,12 +95,18 @@ pub fn Transfers.take_turn(edit self, ticket: Ticket, file: FileId) -> Turn {
 
 fn Entry.sends_other_than(self, file: FileId) -> Bool { @file is some(own) and own != file }
 
-// From now on, the same request means that the device has started over.
-pub fn Transfers.mark_heard(edit self, ticket: Ticket) {
+// From now on, the same request means that the device has started over. One that has acknowledged
+// more than before hasn't done so, and any later request was only repeated by the network.
+pub fn Transfers.mark_heard(edit self, ticket: Ticket, is_progress: Bool) {
   edit entries = @by_address.get(ticket.address) else return
-  for edit entry in entries {
-    if entry.id == ticket.id { entry.repeatable = none }
-  }
+  edit entry = entries.first_where(other => other.id == ticket.id) else return
+  entry.repeatable = none
+  if is_progress { entry.is_left = false }
+}
+
+pub fn Transfers.is_left(self, ticket: Ticket) -> Bool {
+  entries = @by_address.get(ticket.address) else return false
+  entries.any(entry => entry.id == ticket.id and entry.is_left)
 }
 
 pub fn Transfers.release(edit self, address: Addr, id: u64) {

@@ -27,6 +27,17 @@ test "an address at its limit keeps only itself out, and nothing is left when it
   expect Admission.by_address.is_empty()
 }
 
+test "a request leaves its port's transfers even at the limit, but a repeat leaves none" {
+  var tickets = List<Ticket>()
+  for port in 1..=1000 {
+    tickets.push(Admission.admit(request("10.0.0.1", port)) else panic("refused too soon"))
+  }
+
+  expect Admission.admit(request("10.0.0.1", 1)) is none
+  expect Admission.admit(request("10.0.0.1", 2, "other")) is none
+  expect Admission.is_left(tickets[1]) and tickets.count(ticket => Admission.is_left(ticket)) == 1
+}
+
 type Port = Int where 1 <= it <= 3
 type Action = ask(Port) | hear(nth: u8) | end(nth: u8)
 
@@ -45,7 +56,7 @@ test "a request is ignored just while its own transfer runs unheard, whatever th
         }
       }
       :hear(nth) => if not tickets.is_empty() {
-        Admission.mark_heard(tickets[Int(nth) % tickets.size])
+        Admission.mark_heard(tickets[Int(nth) % tickets.size], is_progress: false)
         unheard_ports[Int(nth) % tickets.size] = none
       }
       :end(nth) => if not tickets.is_empty() {

@@ -62,9 +62,7 @@ fn answer(datagram: Datagram, host: Host, root: Path) {
   }
 
   // It isn't sent until the table of transfers agrees that no other file is going to that port.
-  claim before transfer.run(_, image, _, _, _) {
-    Admission.take_turn(_, image.file_id) returned :send
-  }
+  claim before transfer.run(_, image, _, _) { Admission.take_turn(_, image.file_id) returned :send }
 
   device = datagram.device.endpoint() else panic("a UDP sender has an address")
   ticket =
@@ -98,13 +96,7 @@ fn answer(datagram: Datagram, host: Host, root: Path) {
     return Log.line("{subject} of {image.release}: ended before its turn")
   }
 
-  outcome = transfer.run(
-    link,
-    image,
-    request.window_size,
-    () => Admission.mark_heard(ticket),
-    () => Admission.take_turn(ticket, image.file_id) is :superseded,
-  ) catch e {
+  outcome = transfer.run(link, image, request.window_size, ticket) catch e {
     link.refuse(:read_failed)
     return Log.line("{subject} of {image.release}: {e}")
   }

@@ -1,6 +1,7 @@
 // Sends one image to one device, as the window directs.
 import net
 import tasks
+import ./admission { Admission, Ticket }
 import ./image { Image }
 import ./packets { OfferedSize, Refusal }
 import ./window { Burst, Window }
@@ -18,16 +19,10 @@ pub table Outcome | description: Literal {
 
 type Event = ack(u16) | ended(Outcome) | nothing
 
-// Calls `on_first_ack` once the device shows that it has heard from us. Only asks `is_superseded`
-// when a wait brings nothing, since a device that still answers hasn't started over, and the
-// network has just repeated its request. Fails if the image can't be read.
-pub fn run(
-  link: Link,
-  image: Image,
-  offered_size: OfferedSize?,
-  on_first_ack: fn(),
-  is_superseded: fn() -> Bool,
-) -> Outcome {
+// A transfer that its device has left sends nothing, but it still listens, since the network may
+// just have repeated a request. For the same reason, it only makes way for another file when a wait
+// brings nothing. Fails if the image can't be read.
+pub fn run(link: Link, image: Image, offered_size: OfferedSize?, ticket: Ticket) -> Outcome {
   // Nothing is opened once a transfer has begun, so it can't come to read another release.
   claim never uses files except [Image.read_blocks]
 
@@ -56,9 +51,11 @@ pub fn run(
   claim if succeeds and result is :finished { last Window.next_step returned :finish }
   claim if succeeds and result is :device_silent { last Window.next_step returned :give_up }
 
-  var window = Window.new(offered_size, image.last_block()), has_heard = false
+  var window = Window.new(offered_size, image.last_block())
   while not tasks.is_canceled() {
     match window.next_step(Clock.monotonic()) {
+      :send_options | :send(_) if Admission.is_left(ticket) =>
+        window.mark_withheld(Clock.monotonic())
       :send_options => {
         link.send(packets.option_ack(window.size))
         window.mark_sent(Clock.monotonic())
@@ -69,12 +66,14 @@ pub fn run(
       }
       :wait(limit) => match link.next_event(limit) {
         :ack(number) => {
-          if not has_heard { on_first_ack() }
-          has_heard = true
+          acknowledged = window.acknowledged
           window.acknowledge(number, Clock.monotonic())
+          Admission.mark_heard(ticket, is_progress: window.acknowledged > acknowledged)
         }
         :ended(outcome) => return outcome
-        :nothing => if is_superseded() { return :superseded }
+        :nothing => if Admission.take_turn(ticket, image.file_id) is :superseded {
+          return :superseded
+        }
       }
       :finish => return :finished
       :give_up => return :device_silent

@@ -26,10 +26,10 @@ pub type Step = send_options | send(Burst) | wait(Duration) | finish | give_up
 pub type Window {
   pub readonly size: WindowSize,
   last_block: Int,
-  acknowledged: Int = 0,  // The device has every block up to this one.
+  pub readonly acknowledged: Int = 0,  // The device has every block up to this one.
   sent: Int = 0,  // No later block has been sent.
   last_resent: Int? = none,  // the last block that the latest burst repeated, if it repeated any
-  attempts: Int = 0,  // how many bursts have gone out since `acknowledged` last moved
+  attempts: Int = 0,  // how many bursts have been due since `acknowledged` last moved
   due: MonotonicTime = MonotonicTime.distant_past(),  // when the next burst goes out
   progress_at: MonotonicTime = MonotonicTime.distant_past(),  // when `acknowledged` last moved
   sent_at: MonotonicTime = MonotonicTime.distant_past(),  // when the latest burst went out
@@ -40,7 +40,7 @@ pub type Window {
   claim 1s <= @timeout <= max(1s, 300ms * @size)
   claim 1 <= @last_block <= Size.max_items() and 0 <= @attempts <= max_attempts
   claim -1 <= @acknowledged <= @sent <= @window_end()
-  claim if @attempts > 0 { @sent == @window_end() }
+  claim if @attempts > 0 { not @is_echo() }
   claim every method { @last_block == old @last_block and @size == old @size }
   claim every method { @pace.longest_pause >= old @pace.longest_pause }
 
@@ -134,6 +134,17 @@ pub fn Window.mark_sent(edit self, now: MonotonicTime) {
   @last_resent = if @acknowledged < @sent and not @is_echo() { @sent } else { none }
   @sent = @window_end()
   @sent_at = now
+  @attempts += 1
+  @due = now + @timeout
+}
+
+// Records that what `next_step` asked for was held back. That uses up an attempt, as a loss would.
+pub fn Window.mark_withheld(edit self, now: MonotonicTime) {
+  proved require @attempts < max_attempts
+  claim @acknowledged == old @acknowledged and @sent == old @sent and @attempts == old @attempts + 1
+  claim @timeout == old @timeout and @due == now + @timeout
+
+  @last_resent = none
   @attempts += 1
   @due = now + @timeout
 }

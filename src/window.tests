@@ -84,6 +84,17 @@ test "a silent device is given up on after ten attempts, and progress starts the
   expect window.next_step(at(22s)) == :give_up
 }
 
+test "a withheld burst uses up an attempt, and its blocks can't be acknowledged" {
+  var window = negotiated(4, 100)
+  _ = window.send_at(0s)
+  window.acknowledge(2, at(0s))
+  for second in 1..=10 { window.mark_withheld(at(1s * second)) }
+  window.acknowledge(6, at(10s))
+  expect window.next_step(at(11s)) == :give_up
+  window.acknowledge(4, at(10.5s))
+  expect window.send_at(10.5s) == (5, 8)
+}
+
 test "the timeout is twice what the last window took, within the limits for its size" {
   for (size, took, timeout) in [(64, 400ms, 1s), (64, 1.6s, 3.2s), (64, 9.9s, 19.2s), (1, 5s, 1s)] {
     var window = negotiated(OfferedSize(size), 1000)
