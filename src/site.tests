@@ -24,6 +24,8 @@ pub data Download { socket: net.Socket, server: net.Peer, packet: List<u8> }
 
 pub fn read_request(name: Str) -> List<u8> { concat([[0, 1], "{name}\0octet\0"]) }
 
+pub fn window_request(name: Str) -> List<u8> { concat([read_request(name), "windowsize\04\0"]) }
+
 pub fn send_request(socket: net.Socket, packet: [u8]) {
   _ = Udp.send(socket, "10.0.0.1", 8090, packet)
 }
@@ -52,13 +54,15 @@ pub fn Download.finish(self, pace: Duration = 0s) -> Text {
   var received = List<u8>(), packet = @packet
   loop {
     if packet[..] is [0, 5, 0, code, ..] { return "error {code}" }
-    if packet[3] == received.size / 512 + 1 {
+    if packet[1] == 6 {
+      _ = Udp.reply(@socket, @server, [0, 4, 0, 0])
+    } else if packet[3] == received.size / 512 + 1 {
       received.extend(packet[4..])
       pause(pace)
       _ = Udp.reply(@socket, @server, [0, 4, 0, packet[3]])
+      if packet.size < 516 { break }
     }
 
-    if packet.size < 516 { break }
     packet = receive(@socket).1
   }
 

@@ -5,7 +5,9 @@ import sim
 import tasks
 import server/scenarios { host, main_host, write_file }
 import ./main
-import ./site { Download, ask, contents, pause, read_request, receive, send_request }
+import ./site {
+  Download, ask, contents, pause, promote, read_request, receive, send_request, window_request,
+}
 
 with scenarios
 
@@ -27,6 +29,8 @@ fn with_server(options: Str = "", scene: fn()) {
     },
   )
 }
+
+fn new_port() -> net.Socket { host("a").run_function(() => net.listen_udp("0.0.0.0", 0)) }
 
 fn send(socket: net.Socket, request: [u8]) {
   host("a").run_function(() => send_request(socket, request))
@@ -111,12 +115,34 @@ test "a device whose request the network repeats goes on with its transfer, even
   })
 }
 
+test "a device that restarts on the same ports boots from one release" {
+  with_server("--boot-gap 30", () => {
+    has_window = each(false, true)
+    requests = ["k", "d", "r"].map(name => if has_window {
+      window_request(name)
+    } else {
+      read_request(name)
+    })
+
+    kernel = ask_from(new_port(), requests[0])
+    expect kernel.finish() == "v1 k"
+    unanswered = ask_from(new_port(), requests[1])
+    promote("v2")
+    _ = listen(unanswered.socket, each(1ms, 5s))
+
+    expect ask_from(take kernel.socket, requests[0]).finish() == "v2 k"
+    pause(each(0s, 1500ms))
+    expect ask_from(take unanswered.socket, requests[1]).finish() == "v2 d"
+    expect ask_from(new_port(), requests[2]).finish() == "v2 r"
+  })
+}
+
 type Wish = cfg | k | k_by_windows | missing | forbidden | upload
 
 fn request_for(wish: Wish) -> List<u8> {
   match wish {
     :cfg | :k | :missing => read_request(wish.name)
-    :k_by_windows => concat([read_request("k"), "windowsize\04\0"])
+    :k_by_windows => window_request("k")
     :forbidden => read_request("../k")
     :upload => concat([[0, 2], "k\0octet\0"])
   }
@@ -187,7 +213,7 @@ test "a port is only sent blocks for its latest request, and that one is answere
 ) {
   sim.set_max_delay(0ms)
   with_server(each("", "--boot-gap 30"), () => {
-    var device = Device { socket: host("a").run_function(() => net.listen_udp("0.0.0.0", 0)) }
+    var device = Device { socket: new_port() }
     var is_v1_current = true
     for action in actions.first_items(20) {
       match action {
