@@ -247,3 +247,55 @@ test "a port is only sent blocks for its latest request, and that one is answere
     device.listen(20s)
   })
 }
+
+type Release = v1 | v2
+type PortNumber = Int where 0 <= it <= 2
+type FileCount = Int where 1 <= it <= 3
+
+// A promotion, and then one start of a device. It fetches some of its files, and crashes as the
+// next one begins to arrive.
+type Start {
+  release: Release,
+  downtime: Tenths,
+  ports: [PortNumber; 3],
+  files_fetched: FileCount,
+  acknowledges_next: Bool,
+}
+
+// Discards what the port has been sent, and a block that's on its way. Then it's as `ask_from`.
+fn ask_afresh(take socket: net.Socket, request: [u8], edit senders: Set<net.Peer>) -> Download {
+  _ = listen(socket, 1ms)
+  asked_at = Clock.monotonic()
+  var download = ask_from(socket, request)
+  while senders.has(download.server) and Clock.monotonic() < asked_at + 1ms {
+    (download.server, download.packet) = receive(download.socket)
+  }
+
+  senders.add(download.server)
+  download
+}
+
+test "each start of a device gets all its files from the release that is current then" (
+  starts: List<Start>,
+  has_window: Bool,
+) {
+  sim.set_max_delay(0ms)
+  with_server("--boot-gap 30", () => {
+    var ports = List.filled_by(3, _ => new_port()), senders = Set<net.Peer>()
+    for start in starts.first_items(6) {
+      write_file("boot/current", start.release.name)
+      pause(100ms * start.downtime)
+      for i, name in ["k", "d", "r"].first_items(start.files_fetched + 1) {
+        request = if has_window { window_request(name) } else { read_request(name) }
+        download = ask_afresh(ports.remove(start.ports[i]), request, edit senders)
+        if i < start.files_fetched {
+          expect download.finish() == "{start.release.name} {name}"
+        } else if start.acknowledges_next {
+          acknowledge(download.socket, download.server, if has_window { 0 } else { 1 })
+        }
+
+        ports.insert(start.ports[i], take download.socket)
+      }
+    }
+  })
+}
