@@ -41,8 +41,8 @@ release that has boots.
   device's answer to those repeats, and only new blocks follow. If it did mean a loss, the timeout
   resumes just past it.
 - A window size that isn't a number from 1 to 65,535 is declined, and blocks go one at a time.
-- A port's latest request is ignored if it's repeated before any acknowledgment. After one, it starts
-  a new transfer.
+- A port's latest request is ignored if it's repeated before any acknowledgment. After one, or once a
+  later request has begun a new boot, it starts a new transfer.
 - An upload, or a request that gets no answer from a full server, stops its port's earlier transfers
   as any new request does. A stopped transfer doesn't even send its first block. It uses up its
   attempts in silence, and goes on if the device acknowledges more of it meanwhile.
@@ -86,6 +86,7 @@ release that has boots.
   one does. An upload doesn't, nor does a request that's ignored.
 - Asking for the first file in text mode isn't a restart.
 - A transfer that was running when its device restarted keeps neither boot going, and isn't listed.
+  If it had been answered and nothing of it acknowledged, it's stopped as if its port had asked anew.
 - A release that has been renamed counts as removed.
 - The status port is TCP. It answers 8 callers at a time, and gives each 5 seconds. One that has
   sent anything by its turn, or closed its end, gets no answer.

@@ -91,7 +91,7 @@ its root file system. `serve --boot-gap SECONDS`, from 1 to 3,600, prevents that
 - The boot ends SECONDS after its last transfer ended or its last read request was refused.
 - Asking for the first file again means that the device has restarted, and begins a new boot. So a
   rollback reaches a device that keeps crashing. That goes by the name that was asked for, so asking
-  for the same file by another name isn't a restart.
+  for the same file by another name isn't a restart. The device may use the same ports as before.
 - Once a boot's release is removed, its other requests get error 0, even if its name is used again.
 
 Add `--status-port N`, and `status --port N` prints each boot's address and release, oldest first.
@@ -111,6 +111,10 @@ The limits are these:
 - Devices that share an address count as one.
 - A device may get two releases if it changes address, pauses for longer than the gap or asks for
   its first file twice, or if the server restarts.
+- A device that restarts before it has acknowledged any of its first file, and asks from the same
+  port, is taken to be repeating its request. It stays in its boot while that transfer lasts.
+- A restart isn't seen until the old boot's first file has been checksummed. Until then, a request
+  that the old boot had already made from the same port is still a repeat.
 - While a listed release is being removed, a file that has gone may be "not found".
 
 A boot between transfers takes about 400 bytes and no file descriptor. But if the system doesn't
@@ -232,6 +236,7 @@ which catches accidents, but not a forgery.
 - That a promotion is all or nothing through crashes, power cuts and disk errors.
 - When a boot begins and ends, against a plain model. That requests at the same moment share a boot,
   and that a release that isn't listed can go, wherever a promotion comes among a request's steps.
+- That each start of a device gets the release that's current then, whichever ports it uses.
 - That `status` prints a whole list in order or nothing, and that its callers hold up no device.
 - That resends don't snowball. The server's own loop runs against four kinds of device, with windows
   of up to 64, on a model network that loses, repeats and delays packets.

@@ -10,7 +10,7 @@ const max_transfers_per_address = 1000
 
 const transfer_ended = tasks.Notify.new()
 
-pub shared port Admission = Transfers { admit, take_turn, mark_heard, is_left, release }
+pub shared port Admission = Transfers { admit, begin_boot, take_turn, mark_heard, is_left, release }
 
 // A request as it arrived, and where it came from.
 pub data Request { sender: addr.Endpoint, packet: List<u8> }
@@ -57,6 +57,18 @@ pub fn Transfers.admit(edit self, request: Request) -> Ticket? {
   @next_id +%= 1
   entries.push(Entry { id, port: request.sender.port, repeatable: request })
   Ticket { address, id }
+}
+
+// No request of the new boot is a repeat of one from before it. An answer to one of those that was
+// never acknowledged could pass for the new boot's, so it isn't resent. But one that has yet to go
+// out still does, since it may be for another device at the same address.
+pub fn Transfers.begin_boot(edit self, ticket: Ticket) {
+  edit entries = @by_address.get(ticket.address) else return
+  at = entries.find_where(entry => entry.id == ticket.id) else return
+  for edit entry in entries[..at] {
+    if entry.repeatable is not none and entry.file is not none { entry.is_left = true }
+    entry.repeatable = none
+  }
 }
 
 // Waits until no other file is going to the device's port. Returns false if the wait is canceled,

@@ -165,6 +165,26 @@ test "a transfer from before a restart stays on its release, and keeps no boot g
   })
 }
 
+test "a restart doesn't stop a transfer that has been acknowledged, or has yet to be answered" {
+  with_server(() => {
+    expect fetch("a", "k") == "v1 k"
+    running = ask("a", "r")
+    _ = Udp.reply(running.socket, running.server, [0, 4, 0, 1])
+    lost = site.receive(running.socket)
+
+    write_file("boot/v1/d", contents("v1", "d"))  // A request for a new file waits for 20 ms.
+    files = tasks.all(
+      () => fetch("a", "d"),
+      () => {
+        pause(10ms)
+        fetch("a", "k")
+      },
+    )
+
+    expect files == ("v1 d", "v1 k") and site.receive(running.socket) == lost
+  })
+}
+
 test "a boot whose release was removed gets error 0, even once a new folder has its name" {
   with_server(() => {
     expect fetch("a", "k") == "v1 k"

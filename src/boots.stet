@@ -49,7 +49,8 @@ pub type Devices {
 }
 
 // Opens a file of the device's boot, and first begins one on the current release if it has none.
-pub fn open(visit: Visit, root: Path, file_name: Str) -> Image {
+// In that case, `on_new_boot` is called before anything is opened.
+pub fn open(visit: Visit, root: Path, file_name: Str, on_new_boot: fn()) -> Image {
   claim if succeeds {
     any releases.open_pinned(in_root, _, name) returned image {
       in_root == root and name == file_name and identical(image, result)
@@ -77,6 +78,7 @@ pub fn open(visit: Visit, root: Path, file_name: Str) -> Image {
   match turn {
     :join(release) => releases.open_pinned(root, release, file_name)
     :begin => {
+      on_new_boot()
       image = releases.open_and_pin(
         root,
         file_name,

@@ -3,7 +3,7 @@ import io
 import net
 import system
 import tasks
-import ./admission { Admission, Transfers }
+import ./admission { Admission, Ticket, Transfers }
 import ./boots { Boots }
 import ./checksums { Checksums }
 import ./image { Image }
@@ -46,7 +46,7 @@ fn answer(datagram: Datagram, host: Host, root: Path) {
   // All the data that answers a request is from the file that was opened under its name.
   claim before Udp.reply(_, to, packet) {
     if packet.be16(0) == 3 {
-      to == datagram.device and any open_image(_, in_root, name) returned image {
+      to == datagram.device and any open_image(_, _, in_root, name) returned image {
         in_root == root
           and packets.asks_for(datagram.packet, name)
           and any block in 1..=image.last_block() { transfer.carries(packet, image, block) }
@@ -55,7 +55,7 @@ fn answer(datagram: Datagram, host: Host, root: Path) {
   }
 
   // Whether it's part of a boot, and of which, goes by the sender's own visit.
-  claim before open_image(own, _, _) {
+  claim before open_image(_, own, _, _) {
     any Boots.arrive(address) returned arrived {
       address == datagram.device.endpoint()?.address and identical(arrived, own)
     }
@@ -81,7 +81,7 @@ fn answer(datagram: Datagram, host: Host, root: Path) {
   }
 
   subject: LogLine = "{device}: {request.file_name}"
-  image = open_image(visit, root, request.file_name) catch e {
+  image = open_image(ticket, visit, root, request.file_name) catch e {
     (reason, refusal) = match e {
       NoRelease(error) => (error.cause.reason, Refusal.no_release)
       io.Error(error) => (error.reason, refusal_for(error.reason))
@@ -104,7 +104,7 @@ fn answer(datagram: Datagram, host: Host, root: Path) {
   Log.line("{subject} of {image.release}: {outcome.description}")
 }
 
-fn open_image(visit: boots.Visit?, root: Path, file_name: Str) -> Image {
+fn open_image(ticket: Ticket, visit: boots.Visit?, root: Path, file_name: Str) -> Image {
   claim releases.open_current.calls.size + boots.open.calls.size <= 1
   claim if succeeds and visit is none {
     any releases.open_current(in_root, name) returned image {
@@ -113,13 +113,13 @@ fn open_image(visit: boots.Visit?, root: Path, file_name: Str) -> Image {
   }
 
   claim if succeeds and visit is some(own) {
-    any boots.open(in_boot, in_root, name) returned image {
+    any boots.open(in_boot, in_root, name, _) returned image {
       identical(in_boot, own) and in_root == root and name == file_name and identical(image, result)
     }
   }
 
   match visit {
-    some(in_boot) => boots.open(in_boot, root, file_name)
+    some(in_boot) => boots.open(in_boot, root, file_name, () => Admission.begin_boot(ticket))
     none => releases.open_current(root, file_name)
   }
 }
