@@ -4,11 +4,13 @@ import concurrent.futures
 import contextlib
 import itertools
 import os
+import pathlib
 import resource
 import shutil
 import socket
 import subprocess
 import threading
+import time
 
 import devices
 
@@ -31,7 +33,7 @@ def stage(folder, release):
 
 
 @contextlib.contextmanager
-def fresh_server(*arguments, descriptors=None):
+def fresh_server(*arguments, descriptors=None, gap=600):
     """Yields the status port of a server on which v1 is current and v2 is staged."""
     shutil.rmtree("boot", ignore_errors=True)
     stage("v1", "v1")
@@ -42,7 +44,7 @@ def fresh_server(*arguments, descriptors=None):
         if descriptors:
             resource.setrlimit(resource.RLIMIT_NOFILE, (descriptors, descriptors))
 
-    with devices.running_server("--boot-gap", "600", "--status-port", "0", *arguments, preexec_fn=set_limit) as server:
+    with devices.running_server("--boot-gap", str(gap), "--status-port", "0", *arguments, preexec_fn=set_limit) as server:
         yield int(server.stdout.readline().split()[-1])
 
 
@@ -164,6 +166,36 @@ def check_status_address(port):
     assert status(port) == []
 
 
+def start_recipe(port):
+    """Starts README.md's own recipe for removing v1, and returns once that has promoted v2."""
+    readme = (pathlib.Path(__file__).parent.parent / "README.md").read_text()
+    [recipe] = [block for block in readme.split("\n\n") if "until boots=" in block]
+    recipe = recipe.replace("/tmp/boot", "boot").replace("tmp/main", '"$PROGRAM"').replace("6970", str(port))
+    shell = subprocess.Popen(["sh", "-c", recipe], stdout=subprocess.PIPE, text=True)
+    assert shell.stdout.readline() == "promoted v2\n"
+    return shell
+
+
+def check_recipe(port, promotions):
+    # A running transfer keeps the boot going, however long the promotions take.
+    download = ask(A, "k")
+    download.recv(1024, socket.MSG_PEEK)
+    recipe = start_recipe(port)
+    try:
+        time.sleep(1)
+        for release in promotions:
+            devices.promote(release)
+        assert recipe.poll() is None, "the recipe didn't wait for the boot"
+        assert finish(download) == "v1 k"
+        output = recipe.communicate(timeout=30)[0]
+    finally:
+        recipe.kill()
+
+    current = ["v2", *promotions][-1]
+    assert [fetch(B, name) for name in "kdr"] == [f"{current} {name}" for name in "kdr"]
+    assert os.path.exists("boot/v1") == ("v1 is current" in output) == (current == "v1")
+
+
 for has_transfer in (True, False):
     with fresh_server():
         check_reused_name(has_transfer)
@@ -175,6 +207,9 @@ with fresh_server(descriptors=256) as status_port:
     check_status_callers(status_port)
 with fresh_server("--host", B) as status_port:
     check_status_address(status_port)
+for promotions in ([], ["v1"]):
+    with fresh_server(gap=1) as status_port:
+        check_recipe(status_port, promotions)
 # On a disk that doesn't say when a folder was created, each release in use takes a descriptor.
 if int(subprocess.check_output(["stat", "--format=%W", "boot"])):
     with fresh_server(descriptors=128):
