@@ -177,6 +177,7 @@ def start_recipe(port):
 
 
 def check_recipe(port, promotions):
+    """Whatever is promoted during the wait, the current release stays whole, and v1 goes unless it's that one."""
     # A running transfer keeps the boot going, however long the promotions take.
     download = ask(A, "k")
     download.recv(1024, socket.MSG_PEEK)
@@ -207,9 +208,11 @@ with fresh_server(descriptors=256) as status_port:
     check_status_callers(status_port)
 with fresh_server("--host", B) as status_port:
     check_status_address(status_port)
-for promotions in ([], ["v1"]):
-    with fresh_server(gap=1) as status_port:
-        check_recipe(status_port, promotions)
+for count in range(3):
+    for promotions in itertools.product(["v1", "v10"], repeat=count):
+        with fresh_server(gap=1) as status_port:
+            stage("v10", "v10")
+            check_recipe(status_port, promotions)
 # On a disk that doesn't say when a folder was created, each release in use takes a descriptor.
 if int(subprocess.check_output(["stat", "--format=%W", "boot"])):
     with fresh_server(descriptors=128):
