@@ -17,7 +17,7 @@ None.
 9. A release with a list becomes current only if its files matched that list.
 10. Every file of one boot comes from the release that was current when that boot began.
 11. Once another release has been promoted, an old one that `status` then doesn't list can be removed
-    without breaking any boot.
+    without breaking any boot, unless it's promoted again.
 12. A boot that's between transfers holds up no other device, however many such boots there are.
 13. Nothing that's sent to the status port can change a boot or hold up a device.
 14. Following links makes no difference to the answer for a name that meets none.

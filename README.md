@@ -97,17 +97,25 @@ its root file system. `serve --boot-gap SECONDS`, from 1 to 3,600, prevents that
 Add `--status-port N`, and `status --port N` prints each boot's address and release, oldest first.
 That port is on 127.0.0.1 alone. If `status` has no whole answer in 5 seconds, it lists nothing and
 exits with 1, so test its exit code. With a server that has `--boot-gap 30 --status-port 6970`, this
-promotes v2, waits until no boot is on v1, and removes it:
+promotes v2, waits until no boot is on v1, and removes it unless you've rolled back to it meanwhile:
 
     tmp/main promote v2 --root /tmp/boot && {
       until boots=$(tmp/main status --port 6970) &&
           ! printf '%s\n' "$boots" | cut -d ' ' -f 2- | grep -xF v1 > /dev/null; do
         sleep 1
       done
-      rm -r /tmp/boot/v1
+      current=$(cat /tmp/boot/current) && if [ "$current" = v1 ]; then
+        echo "v1 is current, so it wasn't removed"
+      else
+        rm -r /tmp/boot/v1
+      fi
     }
 
-The limits are these:
+Nothing locks out a promotion between that last call of `status` and the end of `rm`. **A rollback
+that lands just then can still lose v1,** so stop the recipe first if you can. After a rollback, it
+goes on waiting for as long as some device is booting from v1.
+
+The limits of a boot are these:
 - Devices that share an address count as one.
 - A device may get two releases if it changes address, pauses for longer than the gap or asks for
   its first file twice, or if the server restarts.
@@ -252,5 +260,6 @@ which catches accidents, but not a forgery.
 - On the built program: curl as a client, a 70 MiB image, a crowd that asks for one of 1 GiB,
   downloads with losses while releases come and go, files overwritten in place, 500 silent devices,
   running out of file descriptors, 2,000 boots with 256 of them, more releases in use than there are
-  descriptors, the longest chains of links, and lists from `sha256sum`. These scripts need that, GNU
+  descriptors, devices that ask again during files of 33 MiB and 4 GiB, the recipe above among
+  rollbacks, the longest chains of links, and lists from `sha256sum`. These scripts need that, GNU
   `stat` and Python 3.
