@@ -141,6 +141,40 @@ test "a restart ends the boot even if it's refused" {
   })
 }
 
+// Plays a loader that falls back on a default.
+fn load() -> List<Text> {
+  board = fetch("a", "board")
+  if board != "error 1" { return [board, fetch("a", "k")] }
+  [board, fetch("a", "default"), fetch("a", "k")]
+}
+
+test "a rollback reaches a device whose first choice only the bad release has" {
+  with_server("--boot-gap 30 --status-port 7000", () => {
+    for (release, name) in [("v1", "default"), ("v2", "default"), ("v2", "board")] {
+      write_file("boot/{release}/{name}", contents(release, name))
+    }
+
+    expect load() == ["error 1", "v1 default", "v1 k"]
+    promote("v2")
+    for _ in 0..2 { expect load() == ["v2 board", "v2 k"] }
+    promote("v1")
+    expect load() == ["error 1", "v1 default", "v1 k"] and status() == "10.0.0.2 v1\n"
+  })
+}
+
+test "a request for a missing file begins a boot, and only that name restarts it" {
+  with_server("--boot-gap 30 --status-port 7000", () => {
+    write_file("boot/v2/env", contents("v2", "env"))
+    expect fetch("a", "../k") == "error 2" and status() == ""
+    expect fetch("a", "env") == "error 1" and status() == "10.0.0.2 v1\n"
+    promote("v2")
+    expect ["k", "d", "k"].map(name => fetch("a", name)) == ["v1 k", "v1 d", "v1 k"]
+    expect ["env", "k", "d"].map(name => fetch("a", name)) == ["v2 env", "v2 k", "v2 d"]
+    promote("v1")
+    expect ["env", "k", "d"].map(name => fetch("a", name)) == ["error 1", "v1 k", "v1 d"]
+  })
+}
+
 test "a request that is ignored as a repeat isn't a restart" {
   with_server(() => {
     download = ask("a", "k")
