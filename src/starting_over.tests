@@ -1,4 +1,5 @@
 // These tests run the real main against a device that asks again from a port that it has used.
+import file_details
 import io
 import net
 import sim
@@ -275,20 +276,41 @@ fn ask_afresh(take socket: net.Socket, request: [u8], edit senders: Set<net.Peer
   download
 }
 
-test "each start of a device gets all its files from the release that is current then" (
+// What a release has under a name that the device asks for.
+type Stock = file | nothing | folder | dangling_link
+
+fn restock(path: Path, stock: Stock) {
+  main_host().run_function(() => {
+    if stock is not :file { io.remove(path) }
+    if stock is :folder { io.make_folders(path) }
+    if stock is :dangling_link { file_details.make_symlink("none", path) }
+  })
+}
+
+test "each start of a device gets all its answers from the release that is current then" (
+  stocks: [[Stock; 3]; 2],
   starts: List<Start>,
   has_window: Bool,
 ) {
   sim.set_max_delay(0ms)
   with_server("--boot-gap 30", () => {
+    names = ["k", "d", "r"]
+    for release in Release.all {
+      for i, name in names {
+        restock("boot/{release.name}/{name}", stocks[Int(release)][i])
+      }
+    }
+
     var ports = List.filled_by(3, _ => new_port()), senders = Set<net.Peer>()
     for start in starts.first_items(6) {
       write_file("boot/current", start.release.name)
       pause(100ms * start.downtime)
-      for i, name in ["k", "d", "r"].first_items(start.files_fetched + 1) {
+      for i, name in names.first_items(start.files_fetched + 1) {
         request = if has_window { window_request(name) } else { read_request(name) }
         download = ask_afresh(ports.remove(start.ports[i]), request, edit senders)
-        if i < start.files_fetched {
+        if stocks[Int(start.release)][i] is not :file {
+          expect download.finish() == "error 1"
+        } else if i < start.files_fetched {
           expect download.finish() == "{start.release.name} {name}"
         } else if start.acknowledges_next {
           acknowledge(download.socket, download.server, if has_window { 0 } else { 1 })
