@@ -15,7 +15,8 @@ None.
 7. A promotion happens completely or not at all, and outlasts a restart.
 8. A refused promotion changes nothing that devices are sent.
 9. A release with a list becomes current only if its files matched that list.
-10. Every file of one boot comes from the release that was current when that boot began.
+10. Every file of one boot comes from the release that was current when that boot began, and a
+    rollback reaches a device that restarts with the same first request.
 11. Once another release has been promoted, an old one that `status` then doesn't list can be removed
     without breaking any boot, unless it's promoted again.
 12. A boot that's between transfers holds up no other device, however many such boots there are.
@@ -84,7 +85,8 @@ release that has boots.
   `status` lists the device meanwhile.
 - A read request that gets no answer for lack of file descriptors keeps a boot going, as a refused
   one does. An upload doesn't, nor does a request that's ignored.
-- Asking for the first file in text mode isn't a restart.
+- Asking for the first file in text mode isn't a restart. A restart that gets error 0 or 2 ends the
+  old boot, and begins no new one.
 - A transfer that was running when its device restarted keeps neither boot going, and isn't listed.
   If it had been answered and nothing of it acknowledged, it's stopped as if its port had asked anew.
 - A release that has been renamed counts as removed.

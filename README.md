@@ -86,8 +86,9 @@ folders down. Meanwhile the request holds one more file descriptor for each 512 
 Each file of a boot is a transfer of its own, so a promotion can fall between a device's kernel and
 its root file system. `serve --boot-gap SECONDS`, from 1 to 3,600, prevents that.
 
-- A device is an IP address. Its boot begins, on the current release, with the first file that it
-  asks for and isn't refused. Its other files then come from that release, whatever is promoted.
+- A device is an IP address. Its boot begins, on the current release, with its first read request
+  that's served or gets error 1. That name is its first file, found or not. Other refusals begin no
+  boot. Its other files then come from that release, whatever is promoted.
 - The boot ends SECONDS after its last transfer ended or its last read request was refused.
 - Asking for the first file again means that the device has restarted, and begins a new boot. So a
   rollback reaches a device that keeps crashing. That goes by the name that was asked for, so asking
@@ -117,6 +118,9 @@ goes on waiting for as long as some device is booting from v1.
 
 The limits of a boot are these:
 - Devices that share an address count as one.
+- **A device whose first request differs from one start to the next isn't seen to restart.** It stays
+  on its release until it pauses for the gap, or asks for its boot's first file. The same can happen
+  if its first request once got error 0 or 2, since its next request then began the boot.
 - A device may get two releases if it changes address, pauses for longer than the gap or asks for
   its first file twice, or if the server restarts.
 - A device that restarts before it has acknowledged any of its first file, and asks from the same
@@ -125,7 +129,7 @@ The limits of a boot are these:
   that the old boot had already made from the same port is still a repeat.
 - While a listed release is being removed, a file that has gone may be "not found".
 
-A boot between transfers takes about 400 bytes and no file descriptor. But if the system doesn't
+A boot between transfers takes about 400 bytes, its first file's name and no file descriptor. But if the system doesn't
 report when a folder was created, as before Linux 5.8, each release that has boots takes one. A call
 of `status` pauses the server for about 15 ms with 50,000 boots, and 60 ms with 500,000.
 
@@ -244,7 +248,8 @@ which catches accidents, but not a forgery.
 - That a promotion is all or nothing through crashes, power cuts and disk errors.
 - When a boot begins and ends, against a plain model. That requests at the same moment share a boot,
   and that a release that isn't listed can go, wherever a promotion comes among a request's steps.
-- That each start of a device gets the release that's current then, whichever ports it uses.
+- That each start of a device gets the release that's current then, whichever ports it uses
+  and whichever of its files that release lacks.
 - That `status` prints a whole list in order or nothing, and that its callers hold up no device.
 - That resends don't snowball. The server's own loop runs against four kinds of device, with windows
   of up to 64, on a model network that loses, repeats and delays packets.

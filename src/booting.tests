@@ -63,13 +63,13 @@ test "without a gap, each file is from the current release" {
   })
 }
 
-test "a slow transfer or a refusal keeps a boot going, but a refusal begins none" {
+test "a slow transfer or a refusal keeps a boot going, but a forbidden name begins none" {
   with_server(() => {
     _ = tasks.all(
       () => { expect ask("a", "k").finish(pace: 500ms) == "v1 k" },
       () => {
         pause(1s)
-        expect fetch("b", "new") == "error 1"
+        expect fetch("b", "../new") == "error 2"
         promote("v2")
         expect fetch("b", "k") == "v2 k"
       },
@@ -138,6 +138,16 @@ test "a restart ends the boot even if it's refused" {
     expect fetch("a", "new") == "v2 new"
     promote("v1")
     expect fetch("a", "new") == "error 1" and fetch("a", "d") == "v1 d"
+  })
+}
+
+test "a restart that gets error 0 ends the boot, and begins none" {
+  with_server(() => {
+    expect fetch("a", "k") == "v1 k"
+    promote("v2")
+    _writer = main_host().run_function(() => io.open_to_write("boot/v2/k"))
+    expect fetch("a", "k") == "error 0" and status() == ""
+    expect fetch("a", "d") == "v2 d"
   })
 }
 
@@ -314,12 +324,13 @@ test "a silent device is listed until a gap after it's dropped" {
 test "a release that isn't listed can be removed, wherever a promotion comes in a boot's start" {
   with_server(() => {
     if each(false, true) { stage("v1", "v1") }  // A request for a new file waits for 20 ms.
+    (name, in_v1) = each(("k", "v1 k"), ("new", "error 1"))
     step = each(1..=60)
     (first, promoted) = sim.pause_at_file_operation(
       step,
       1s,
       () => tasks.all(
-        () => fetch("a", "k"),
+        () => fetch("a", name),
         () => {
           pause(10ms)
           if scenarios.read_file("boot/current") == "v2\n" and not status().contains("v1") {
@@ -331,7 +342,7 @@ test "a release that isn't listed can be removed, wherever a promotion comes in 
     )
 
     files = [first, fetch("a", "d")]
-    expect files == ["v1 k", "v1 d"] or files == ["v2 k", "v2 d"]
+    expect files == [in_v1, "v1 d"] or files == ["v2 {name}", "v2 d"]
     if step == 60 { expect promoted is none }  // So no step was left out.
   })
 }

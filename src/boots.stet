@@ -31,7 +31,7 @@ fn Boot.is_going_on(self, now: MonotonicTime) -> Bool {
   not @visits.is_empty() or now < @lasts_until
 }
 
-// Whether a request begins a boot depends on whether those before it are refused. So they stand in
+// Whether a request begins a boot depends on how those before it are answered. So they stand in
 // line, and one that begins a boot stays at the front until that's known.
 type Device { line: List<Int> = [], boot: Boot? = none }
 
@@ -49,7 +49,8 @@ pub type Devices {
 }
 
 // Opens a file of the device's boot, and first begins one on the current release if it has none.
-// In that case, `on_new_boot` is called before anything is opened.
+// In that case, `on_new_boot` is called before anything is opened. If this fails, the new boot only
+// stands if the caller confirms it.
 pub fn open(visit: Visit, root: Path, file_name: Str, on_new_boot: fn()) -> Image {
   claim if succeeds {
     any releases.open_pinned(in_root, _, name) returned image {

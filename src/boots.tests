@@ -6,7 +6,7 @@ with Fs, Disk, FileInfo, FileControl = FakeDisk.new(), Boots = Devices.new(3s)
 
 type Sender = a | b
 type File = k | d
-type Answer = served | refused | malformed
+type Answer = served | not_found | refused | malformed
 type Seconds = Int where 0 <= it <= 4
 type Action = ask(Sender, File, Answer) | end(nth: u8) | wait(Seconds) | promote | forget
 
@@ -23,7 +23,7 @@ fn first_request(history: [Request], sender: Sender, now: Int) -> Int? {
       if request.answer is not :malformed { boot.clear() }
     }
 
-    if not boot.is_empty() or request.answer is :served { boot.push(i) }
+    if not boot.is_empty() or request.answer is :served | :not_found { boot.push(i) }
   }
 
   if has_ended(history, boot, now) { none } else { boot[0] }
@@ -62,7 +62,7 @@ test "boots begin, last and end as the model says" (actions: List<Action>) {
           } else {
             expect turn_of(visit, file.name) == :begin
             begin(visit, file.name, release(current))
-            if answer is :served { Boots.confirm(visit) }
+            if answer is :served | :not_found { Boots.confirm(visit) }
           }
         }
 

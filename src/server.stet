@@ -87,6 +87,9 @@ fn answer(datagram: Datagram, host: Host, root: Path) {
       io.Error(error) => (error.reason, refusal_for(error.reason))
     }
 
+    // A boot loader goes on to its next choice, and will ask for this one first when it restarts.
+    if refusal is :not_found and visit is some(own) { Boots.confirm(own) }
+
     // A refusal would end the device's boot. If the server is only full, let the device ask again.
     if reason is not :too_many { link.refuse(refusal) }
     return Log.line("{subject}: {e}")
