@@ -3,6 +3,7 @@
 // read it.
 import fake_net
 import net
+import sim
 import system { FakeDisk, FakeLog }
 import tasks
 import ./boots { Boots }
@@ -162,6 +163,17 @@ fn download(edit device: Device, edit network: Network) -> Int {
   }
 }
 
+// Runs the server, with a file of this many blocks, until the device has finished with it.
+fn serve_firmware<R: Owned>(last_block: Int, play_device: fn() -> R) -> R {
+  var firmware = List<u8>()
+  for block in 1..=last_block { firmware.append(contents_of(block, last_block)) }
+  Fs.write_file("boot/current", "v1\n")
+  Fs.write_file("boot/v1/fw", firmware)
+
+  socket = net.listen_udp("127.0.0.1", 69)
+  tasks.cancel_when(play_device, () => server.serve(socket, "127.0.0.1", "boot"))
+}
+
 // Runs a transfer to its end, and returns how many blocks were sent more than once.
 fn resends(
   habit: Habit,
@@ -170,18 +182,9 @@ fn resends(
   faults: [(Position, Fault)],
   slowness: Slowness = Slowness {},
 ) -> Int {
-  var firmware = List<u8>()
-  for block in 1..=last_block { firmware.append(contents_of(block, last_block)) }
-  Fs.write_file("boot/current", "v1\n")
-  Fs.write_file("boot/v1/fw", firmware)
-
   var device = Device { habit, window_size: size, last_block, slowness }
   var network = Network { faults: Map.of(faults, ((at, fault)) => (Int(at), fault)) }
-  socket = net.listen_udp("127.0.0.1", 69)
-  blocks_sent = tasks.cancel_when(
-    () => download(edit device, edit network),
-    () => server.serve(socket, "127.0.0.1", "boot"),
-  )
+  blocks_sent = serve_firmware(last_block, () => download(edit device, edit network))
 
   expect device.received == last_block and Log.lines.last()?.ends_with(": sent") == true
   blocks_sent - last_block
@@ -282,4 +285,51 @@ test "a slow device's faults each cost at most three windows more" (
 
 test "a device that pauses in only some of its windows isn't sent a window again for each pause" {
   expect resends(:acks_all, 3, 500, [], Slowness { ms: 25, stride: 4 }) <= 9
+}
+
+// Returns the blocks of the next burst, and who sent them. There are none after 5 seconds' silence.
+fn next_burst(socket: net.Socket, last_block: Int) -> List<(Int, net.Peer)> {
+  var burst = List<(Int, net.Peer)>()
+  loop {
+    var packet = List<u8>()
+    limit = if burst.is_empty() { 5s } else { 1ms }
+    :ok(_, sender) =
+      tasks.limit_waits(limit, () => Udp.receive(socket, edit packet, 516)) else return burst
+    burst.push((block_in(packet, last_block), sender))
+  }
+}
+
+// Plays a quick device that keeps only the first packets of each burst. It acknowledges a whole
+// window, a burst's first unexpected block, or 5 seconds' silence. Returns how long it needed.
+fn time_with_buffer(size: Int, buffer: Int, answer_time: Duration, last_block: Int) -> Duration {
+  sim.set_max_delay(0ms)
+  serve_firmware(last_block, () => {
+    began = Clock.monotonic()
+    socket = net.listen_udp("127.0.0.1", 0)
+    _ = Udp.send(socket, "127.0.0.1", 69, concat([[0, 1], "fw\0octet\0windowsize\0{size}\0"]))
+    (_, transfer) = next_burst(socket, last_block)[0]
+    var received = 0, acknowledged = 0, answers = true
+    while received < last_block {
+      if answers {
+        _ = tasks.sleep(answer_time)
+        _ = Udp.reply(socket, transfer, concat([[0, 4], u16(received).be_bytes()]))
+        acknowledged = received
+      }
+
+      burst = next_burst(socket, last_block)
+      answers = burst.is_empty()
+      for (block, _) in burst.first_items(buffer) {
+        if block == received + 1 { received += 1 } else { answers = true }
+      }
+
+      if received == acknowledged + size { answers = true }
+      expect Clock.monotonic() - began < 1h
+    }
+
+    Clock.monotonic() - began
+  })
+}
+
+test "a quick device that keeps half of each window needs about a second for each" {
+  expect time_with_buffer(64, 32, each(5ms, 10ms), 391) < 15s
 }
