@@ -333,3 +333,15 @@ fn time_with_buffer(size: Int, buffer: Int, answer_time: Duration, last_block: I
 test "a quick device that keeps half of each window needs about a second for each" {
   expect time_with_buffer(64, 32, each(5ms, 10ms), 391) < 15s
 }
+
+type AnswerTime = Int where 0 <= it <= 90
+
+// The file takes 30 bursts, so a wait that kept growing would show.
+test "a quick device needs about a timeout for each bufferful, whatever its window and buffer" (
+  size: OfferedSize,
+  buffer: OfferedSize,
+  ms: AnswerTime,
+) {
+  round = 1s + 1ms * (ms + 25)
+  expect time_with_buffer(size, buffer, 1ms * ms, 30 * min(size, buffer)) <= round * 35
+}
