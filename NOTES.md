@@ -9,7 +9,8 @@ None.
    sent two files at once.
 2. No data is skipped. A transfer only counts as finished once its last block is acknowledged.
 3. After a loss, sending resumes just past the last acknowledged block.
-4. A duplicate or stale acknowledgment never sets off a flood of resends.
+4. Resends never become a flood, whatever duplicate or stale acknowledgments come, and the slow
+   devices that README.md describes still get their files.
 5. A device that goes silent is dropped, and doesn't hold up the others.
 6. A device can read only the files of the current release, or of its boot's, and can change nothing.
 7. A promotion happens completely or not at all, and outlasts a restart.

@@ -40,6 +40,12 @@ and a device is dropped after 10 attempts with no progress. The timeout is a sec
 slow device, up to 300 ms for each block of its window. Uploads and text mode are refused, and other
 options are declined. NOTES.md has the finer rules.
 
+A device that loses the end of each window, and says nothing until it's sent again, isn't slow. From
+the second time that it answers a first resend within 100 ms, and stops short of that burst's end, the
+timeout goes back to a second. So it needs about a second for each bufferful, and does far better with
+a window that fits its buffer. **One that takes 100 ms or more to answer, or only answers at a timeout
+of its own, is taken to be slow,** and may need minutes.
+
 Block numbers go on from 65,535 to 0, so a file of 65,535 full blocks (32 MiB less 512 bytes) or more
 needs a client that does the same. A datagram that the network holds back for a whole 65,536 blocks
 can't be told from a new one.
@@ -177,7 +183,8 @@ Of the window's rules about what to send and when (src/window.stet and pace.stet
 - Every resend starts just past the last acknowledged block, and stays inside the window.
 - An acknowledgment that isn't for a block in flight changes nothing, not even a timer.
 - The timeout starts at a second. After progress it's twice the time that the device has just
-  needed, but at most 300 ms for each block of the window, and never under a second.
+  needed, but at most 300 ms for each block of the window, and never under a second. It's a second
+  for a device that has again stopped short within 100 ms of a first resend.
 - Without progress, bursts are a timeout apart, and the server gives up after the tenth.
 - Progress starts that count again. The next burst is due at once if nothing is in flight, and
   otherwise in 20 ms to a timeout. Up to that timeout, it's at least twice the longest pause that
@@ -235,6 +242,7 @@ which catches accidents, but not a forgery.
 - That a valid request is answered and its whole file arrives, what a refusal says, how the mode and
   the options are read, and that the server keeps to the window's times.
 - That a loss in the middle of a window is mended without waiting for the timeout.
+- That a quick device whose buffer is smaller than its window needs about a second for each bufferful.
 - That a name with `..` is refused, and that a transfer outlasts promotions, removals and changed links.
 - Where links lead, against the simulated system's own way of following them. That a request gets the
   old file or the new wherever a link is replaced among its steps, and that no chain holds up others.

@@ -251,6 +251,17 @@ test "an answer to an earlier burst doesn't make a slow device look quick" {
   expect resends(:reports_gaps, 64, 500, [(51, :delay(576))], slowness) <= 20 * 64
 }
 
+test "a slow device isn't taken for a quick one because its answers follow resends by chance" {
+  sim.set_max_delay(0ms)
+  cases: List<(Habit, OfferedSize, PauseLength, (Position, Fault))> = [
+    (:reports_gaps, 62, 75, (42, :lose)),
+    (:reports_all, 42, 72, (15, :delay(300))),
+    (:reports_all, 64, 68, (50, :delay(419))),
+  ]
+  (habit, size, ms, fault) = cases[each(0..3)]
+  expect resends(habit, size, 500, [fault], Slowness { ms, pauses_for_repeats: true }) <= 20 * size
+}
+
 // A fault in the first window can double its time, so these devices are at least twice as quick.
 test "the repeats die down after a slow device's faults too" (
   habit: Habit,

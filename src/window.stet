@@ -14,6 +14,11 @@ const max_size = 64
 const shortest_timeout = 1s
 const longest_timeout_per_block = 300ms
 
+// A device that loses the end of a window says nothing until a resend prompts it, so it looks as
+// slow as the timeout is long. It shows itself by answering the first resend this soon, and
+// stopping short. A slow device may do that by chance, so the first time doesn't count.
+const prompt_answer_time = 100ms
+
 const max_attempts = 10
 
 type WindowSize = Int where 1 <= it <= max_size
@@ -34,6 +39,7 @@ pub type Window {
   progress_at: MonotonicTime = MonotonicTime.distant_past(),  // when `acknowledged` last moved
   sent_at: MonotonicTime = MonotonicTime.distant_past(),  // when the latest burst went out
   busy_since: MonotonicTime = MonotonicTime.distant_past(),  // when the device began this window
+  was_prompted: Bool = false,  // whether the device has given such an answer
   timeout: Duration = shortest_timeout,
   pace: Pace = Pace.new(),
 }
@@ -177,12 +183,17 @@ pub fn Window.acknowledge(edit self, number: u16, now: MonotonicTime) {
   }
 
   // Within its window's limit, a device is given twice as long as it has just needed. One that was
-  // quick goes back to a second.
+  // quick goes back to a second, and so does one that again needed a resend to prompt it.
   claim if @acknowledged > old @acknowledged {
     needed = now - old @busy_since
+    was_prompt = old @attempts == 2 and now - old @sent_at < 100ms and @acknowledged < @sent
     @busy_since == old @busy_since
-      and @timeout >= min(needed * 2, 300ms * @size)
-      and @timeout <= max(needed * 2, 1s)
+      and @was_prompted == (old @was_prompted or was_prompt)
+      and if was_prompt and old @was_prompted {
+        @timeout == 1s
+      } else {
+        min(needed * 2, 300ms * @size) <= @timeout <= max(needed * 2, 1s)
+      }
   }
 
   // Only a pause that the device ends with no prompting makes the server slower to answer it.
@@ -208,10 +219,13 @@ pub fn Window.acknowledge(edit self, number: u16, now: MonotonicTime) {
 
   // After a timeout, there's no telling which burst is being answered.
   answer_time = if @attempts == 1 { now - @sent_at } else { 0s }
+  is_prompted = @attempts == 2 and block < @sent and now - @sent_at < prompt_answer_time
+  time_needed = now - if is_prompted and @was_prompted { @sent_at } else { @busy_since }
+  if is_prompted { @was_prompted = true }
   @acknowledged = block
   @attempts = 0
   @progress_at = now
-  @timeout = @timeout_after(now - @busy_since)
+  @timeout = @timeout_after(time_needed)
   @due = if block == @sent { now } else { now + @pace.wait_after(block, answer_time, @timeout) }
 }
 

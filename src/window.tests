@@ -109,6 +109,23 @@ test "the timeout is twice what the last window took, within the limits for its 
   }
 }
 
+test "a device that keeps needing a resend to prompt it goes back to a second, even after a loss" {
+  var window = negotiated(8, 1000), elapsed = 0s, timeouts = List<Duration>()
+  for round, resends in [1, 1, 1, 2, 1] {
+    elapsed += 10s
+    _ = window.send_at(elapsed)
+    for _ in 0..resends {
+      elapsed += window.timeout
+      expect window.send_at(elapsed) is not none
+    }
+
+    window.acknowledge(u16(3 * round + 3), at(elapsed))
+    timeouts.push(window.timeout)
+  }
+
+  expect timeouts == [2s, 1s, 1s, 2.4s, 1s]
+}
+
 test "block numbers go on from 65,535 to 0" {
   var window = Window { size: 4, last_block: 70_000, acknowledged: 65_533, sent: 65_533 }
   expect window.send_at(0s) == (65_534, 65_537)
