@@ -96,6 +96,30 @@ test "no link gets a device a file from outside its release" {
   })
 }
 
+test "the log says why a link is refused" {
+  with_server(each("", "--boot-gap 30"), () => {
+    link("v1/out", "../v2/k")
+    link("v1/loop", "loop")
+    link("v1/l1", "k-5.1")
+    for number in 2..=9 { link("v1/l{number}", "l{number - 1}") }
+    main_host().run_function(() => file_details.make_pipe("boot/v1/pipe", 0o644))
+    link("v1/p", "pipe")
+
+    for (name, reason) in [
+      ("out", "leads out of its release"),
+      ("loop", "needs more than 8 links"),
+      ("l9", "needs more than 8 links"),
+      ("p", "leads to a pipe, a socket or a device"),
+    ] {
+      since = scenarios.checkpoint()
+      expect fetch("a", name) == "error 2"
+      pause(10ms)
+      expect since.log_lines().any(line => line.contains(name) and line.ends_with(reason))
+      expect not since.was_logged("isn't followed")
+    }
+  })
+}
+
 test "a transfer outlasts a change to its link, and the removal of its release" {
   with_server(() => {
     download = ask("a", "k")
