@@ -57,6 +57,9 @@ pub fn open(take release: io.Folder, name: Str) -> (io.File, Place) {
 
   claim Place.walk_to.calls.size <= 2
 
+  // That reason's message says that links aren't followed, which is never why this fails.
+  claim never fails io.Error { reason: :link, .. }
+
   var place = Place { release, path: name }, opens = 0
   loop {
     opens += 1
