@@ -79,7 +79,7 @@ It may have `.` and `..` parts, though the name that a device sends may not.
 | **leads out of its release,** even to another release | error 2 |
 | meets a link and can't be served for any other reason | error 2 |
 
-So to share a file between releases, use a hard link or a copy. A target may go out and straight back
+The log gives the reason for each. To share a file between releases, use a hard link or a copy. A target may go out and straight back
 in, as `/tmp/boot/v1/fw.bin` and `../v1/fw.bin` do in v1, but it stops working in a copy named v2.
 `promote` doesn't check where links lead, and they aren't listed in SHA256SUMS.
 

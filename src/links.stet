@@ -16,6 +16,23 @@ const max_opens = 3
 // and keeping each folder open would use up descriptors. So one is kept open for this much path.
 const bytes_per_base = 512
 
+pub table Fault | description: Literal {
+  leads_out     | "leads out of its release"
+  too_many      | "needs more than 8 links"
+  special_file  | "leads to a pipe, a socket or a device"
+  changed       | "changed while its links were being followed"
+}
+
+// A name that can't be served because of where its links lead.
+pub data BadLink { release: Text, name: Text, fault: Fault }
+
+BadLink is Shown {
+  fn text(self) -> LogLine {
+    path = "{@release}/{@name}"
+    "{path} {@fault.description}"
+  }
+}
+
 // Somewhere in a release. The path meets no link, and is from `folder()`.
 pub type Place { release: io.Folder, bases: List<Base> = [], pub readonly path: Text }
 
@@ -24,6 +41,10 @@ type Base { folder: io.Folder, path: Text }
 
 pub fn Place.folder(self) -> read io.Folder {
   if @bases.last() is some(base) { base.folder } else { @release }
+}
+
+fn Place.bad_link(self, name: Str, fault: Fault) -> BadLink {
+  BadLink { release: @release.name, name, fault }
 }
 
 // Opens the file that a name leads to, and also returns where that file is.
@@ -66,9 +87,14 @@ pub fn open(take release: io.Folder, name: Str) -> (io.File, Place) {
 
     // This refuses a name with an empty, `.` or `..` part before it looks for any link.
     file = place.folder().open(place.path) catch e {
+      if e.reason is :link and opens == max_opens { fail place.bad_link(name, :changed) }
+
       // A link on the way is reported as :denied if the disk fails as it's being identified.
       if e.reason is not :link | :denied or opens == max_opens { fail e }
-      place.walk_to(name)
+      place.walk_to(name) catch io.Error { reason: :link, .. } {
+        fail place.bad_link(name, :changed)
+      }
+
       continue
     }
 
@@ -76,8 +102,7 @@ pub fn open(take release: io.Folder, name: Str) -> (io.File, Place) {
   }
 }
 
-// Goes from the top to the regular file that a name leads to. Fails with :link if there are too
-// many links, or if they lead out of the release or to a special file.
+// Goes from the top to the regular file that a name leads to.
 fn Place.walk_to(edit self, name: Str) {
   claim file_details.link_target_in.calls.size <= 8
 
@@ -93,13 +118,13 @@ fn Place.walk_to(edit self, name: Str) {
       ".." if not @is_at_top() => @go_up()
       ".." | "/" => {
         ahead.push(part)
-        if not skip_detour(@release, edit ahead) { fail @release.error(name, :link) }
+        if not skip_detour(@release, edit ahead) { fail @bad_link(name, :leads_out) }
         @go_to_top()
       }
       else => match @kind_of(part) {
         :folder => @enter(part)
         :link => {
-          if links_met == max_links { fail @release.error(name, :link) }
+          if links_met == max_links { fail @bad_link(name, :too_many) }
           links_met += 1
           ahead.append(parts_of(@target_of(part)).reversed())
         }
@@ -108,7 +133,7 @@ fn Place.walk_to(edit self, name: Str) {
           @path = @path_to(part)
           return
         }
-        else => fail @release.error(name, :link)
+        else => fail @bad_link(name, :special_file)
       }
     }
   }

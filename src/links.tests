@@ -21,7 +21,13 @@ fn link(name: Str, target: Str) {
 
 // Returns the path in v1 of the file that was opened, or else the reason.
 fn follow(name: Str) -> Text {
-  (file, place) = open(v1(), name) catch e { return "({e.reason.name})" }
+  (file, place) = open(v1(), name) catch e {
+    return match e {
+      BadLink(bad) => "({bad.fault.name})"
+      io.Error(error) => "({error.reason.name})"
+    }
+  }
+
   contents = file.read_all()
   expect contents == place.folder().read(place.path)
   contents.utf8_lossy().strip_prefix("boot/v1/") else panic("a file outside the release was opened")
@@ -57,8 +63,8 @@ test "a link may lead to nothing or to a folder" {
 test "a link counts each time that it's met" {
   link("here", ".")
   link("twice", "here/here")
-  expect follow("here/".repeat(8) + "f") == "f" and follow("here/".repeat(9) + "f") == "(link)"
-  expect follow("twice/twice/here/here/f") == "f" and follow("twice/twice/twice/f") == "(link)"
+  expect follow("here/".repeat(8) + "f") == "f" and follow("here/".repeat(9) + "f") == "(too_many)"
+  expect follow("twice/twice/here/here/f") == "f" and follow("twice/twice/twice/f") == "(too_many)"
 }
 
 test "a link can't lead out of its release, whatever is there" {
@@ -76,7 +82,7 @@ test "a link can't lead out of its release, whatever is there" {
       "../none",
     ),
   )
-  expect follow("l") == "(link)" and follow("l/f") == "(link)"
+  expect follow("l") == "(leads_out)" and follow("l/f") == "(leads_out)"
 }
 
 test "a target may go out of its release and straight back in" {
@@ -96,7 +102,7 @@ test "a target may go out of its release and straight back in" {
 test "a target can't come back by way of anything else that's outside" {
   link("../alias", "v1")
   link("l", each("../alias/f", "../v10/../v1/f", "../none/../v1/f", "/v1/f", "../v1/../f"))
-  expect follow("l") == "(link)"
+  expect follow("l") == "(leads_out)"
 }
 
 test "an absolute target may spell the root as the operator did" {
@@ -105,7 +111,7 @@ test "an absolute target may spell the root as the operator did" {
   link("out", each("/here/tftp/v10/f", "/here/tftp/v1/../f"))
   root = io.Folder.open_to_read(system.any_path(each("/here/tftp", "/here/tftp/")))
   expect open(root.subfolder("v1"), "a/l").1.path == "f"
-  expect open(root.subfolder("v1"), "out") fails io.Error { reason: :link, .. }
+  expect open(root.subfolder("v1"), "out") fails BadLink { fault: :leads_out, .. }
 }
 
 test "a target can go down past folders that are kept open, and back up any part of the way" {
@@ -116,14 +122,14 @@ test "a target can go down past folders that are kept open, and back up any part
 
   back = each(0..=8)
   link("l", step.repeat(7) + "../".repeat(back))
-  expect follow("l/f") == if back == 8 { "(link)" } else { "{step.repeat(7 - back)}f" }
+  expect follow("l/f") == if back == 8 { "(leads_out)" } else { "{step.repeat(7 - back)}f" }
 }
 
 test "a pipe is refused as a link only if its name meets one" {
   file_details.make_pipe("boot/v1/a/pipe", 0o644)
   link("p", "a/pipe")
   link("l", "a")
-  expect follow("p") == "(link)" and follow("l/pipe") == "(link)"
+  expect follow("p") == "(special_file)" and follow("l/pipe") == "(special_file)"
   expect follow("a/pipe") == "(not_file)"
 }
 
@@ -166,7 +172,7 @@ test "a file of the release is opened just when the system would follow its name
       contents = io.read_text(system.any_path("boot/v1/{start}{rest}")) catch _ { "" }
       outcome = follow("{start}{rest}")
       match contents.strip_prefix("boot/v1/") {
-        some(_) if count_links("boot/v1", "{start}{rest}") > 8 => expect outcome == "(link)"
+        some(_) if count_links("boot/v1", "{start}{rest}") > 8 => expect outcome == "(too_many)"
         some(path) => expect outcome == path
         none => expect outcome.starts_with("(")
       }
@@ -180,7 +186,7 @@ test "a failing disk is never taken for a missing file or a bad link" {
   release = v1()
   step = each(0..=40)
   Disk.failing_calls = [step]
-  outcome = open(release, "deep/up").1.path catch e { "({e.reason.name})" }
+  outcome = open(release, "deep/up").1.path catch io.Error(e) { "({e.reason.name})" }
   expect outcome == "a/f" or (outcome == "(other)" and step < 40)
 }
 

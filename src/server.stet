@@ -7,6 +7,7 @@ import ./admission { Admission, Ticket, Transfers }
 import ./boots { Boots }
 import ./checksums { Checksums }
 import ./image { Image }
+import ./links { BadLink }
 import ./packets { Refusal }
 import ./releases { NoRelease }
 import ./transfer { Link }
@@ -82,16 +83,17 @@ fn answer(datagram: Datagram, host: Host, root: Path) {
 
   subject: LogLine = "{device}: {request.file_name}"
   image = open_image(ticket, visit, root, request.file_name) catch e {
-    (reason, refusal) = match e {
-      NoRelease(error) => (error.cause.reason, Refusal.no_release)
-      io.Error(error) => (error.reason, refusal_for(error.reason))
+    (is_full, refusal) = match e {
+      NoRelease(error) => (error.cause.reason is :too_many, Refusal.no_release)
+      BadLink(_) => (false, Refusal.forbidden)
+      io.Error(error) => (error.reason is :too_many, refusal_for(error.reason))
     }
 
     // A boot loader goes on to its next choice, and will ask for this one first when it restarts.
     if refusal is :not_found and visit is some(own) { Boots.confirm(own) }
 
     // A refusal would end the device's boot. If the server is only full, let the device ask again.
-    if reason is not :too_many { link.refuse(refusal) }
+    if not is_full { link.refuse(refusal) }
     return Log.line("{subject}: {e}")
   }
 
