@@ -173,8 +173,12 @@ image.stet):
 - Each block goes out under its own number. It's the right piece of that file, if nobody writes to
   the file and the transfer has its true size. That it has the true size is only tested.
 - Blocks go out in bursts. A burst's blocks are handed to the socket in order, and none is left out.
-- The window's rules, below, alone decide which blocks are sent, and when a transfer is finished or
-  dropped for silence. They're told of every burst, and of no acknowledgment but the device's own.
+- Only the blocks that the window's rules, below, ask for are sent. Those alone decide when a transfer
+  is finished or dropped for silence. They're told of every burst, and of no acknowledgment but the
+  device's own.
+- Any request but a repeat marks its port's running transfers as left, and a burst only begins if its
+  transfer has just been found to have no such mark. That the mark stays until the device acknowledges
+  more, and then goes, is only tested.
 
 Of the window's rules about what to send and when (src/window.stet and pace.stet):
 - No block is skipped. Only a block that was sent can be acknowledged, and a transfer finishes only

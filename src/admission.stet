@@ -42,12 +42,29 @@ pub fn Transfers.new() -> Transfers { Transfers {} }
 // Returns none for a request that should be ignored. A repeated one would start a second transfer
 // to the same device, perhaps of another release.
 pub fn Transfers.admit(edit self, request: Request) -> Ticket? {
+  // Any request but a repeat leaves all its port's earlier transfers, whether or not it's admitted.
+  spec earlier = (old self).entries_of(request.sender.address)
+  claim if every entry in earlier { entry.repeatable != request } {
+    every i, entry in earlier {
+      if entry.port == request.sender.port {
+        @entries_of(request.sender.address).get(i) is some(kept)
+          and kept.id == entry.id
+          and kept.is_left
+          and kept.repeatable is none
+      }
+    }
+  }
+
   address = request.sender.address
   edit entries = @by_address.get_or_insert(address, [])
   if entries.any(entry => entry.repeatable == request) { return none }
 
   // The device will take whatever comes next for its answer, even if this request gets none.
-  for edit entry in entries {
+  for at, edit entry in entries {
+    invariant every done in entries[..at] {
+      if done.port == request.sender.port { done.is_left and done.repeatable is none }
+    }
+
     if entry.port == request.sender.port { entry.leave() }
   }
 
@@ -117,6 +134,10 @@ pub fn Transfers.mark_heard(edit self, ticket: Ticket, is_progress: Bool) {
 }
 
 pub fn Transfers.is_left(self, ticket: Ticket) -> Bool {
+  claim every entry in @entries_of(ticket.address) {
+    if entry.id == ticket.id and entry.is_left { result }
+  }
+
   entries = @by_address.get(ticket.address) else return false
   entries.any(entry => entry.id == ticket.id and entry.is_left)
 }
@@ -126,4 +147,8 @@ pub fn Transfers.release(edit self, address: Addr, id: u64) {
   entries.retain(entry => entry.id != id)
   if entries.is_empty() { _ = @by_address.swap_remove(address) }
   transfer_ended.wake_all()
+}
+
+spec fn Transfers.entries_of(self, address: Addr) -> [Entry] {
+  if @by_address.get(address) is some(entries) { entries } else { [] }
 }

@@ -35,6 +35,13 @@ pub fn run(link: Link, image: Image, offered_size: OfferedSize?, ticket: Ticket)
     }
   }
 
+  // No burst goes out unless the table has just said that the device hasn't left this transfer.
+  claim before Udp.reply(_, _, packet) {
+    if packet.be16(0) == 3 or packet.be16(0) == 6 {
+      after Window.next_step(_, _) returned _ { Admission.is_left(ticket) returned false }
+    }
+  }
+
   // The window fits the file and what the device is granted, and is told of each sending.
   claim Window.new.calls.size <= 1
   claim before Window.new(offered, last_block) {
