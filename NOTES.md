@@ -28,7 +28,7 @@ None.
 
 Rules 2 and 4 assume that the network holds no datagram back for a whole 65,536 blocks. Where the
 system doesn't report when a folder was created, rule 12 assumes a spare file descriptor for each
-release that has boots.
+release that has boots. README.md gives the limits of rules 10 and 16.
 
 ## Other rules
 - An acknowledgment from the middle of a window is answered once 20 ms pass without a later one. A

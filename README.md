@@ -61,9 +61,9 @@ A request that's ignored as a repeat doesn't count. If the device then acknowled
 transfer, the network must have repeated a request, so that transfer goes on.
 
 **Blocks that are already on their way can't be called back.** A burst that began before the server
-read the request may arrive after it, and the device may take that for its answer. So may a refusal
-of its previous request. An acknowledgment that the request overtakes counts as a later one. To be
-safe from all these, a device has to ask from a new port each time.
+read the request may arrive after it, and so may a refusal of the previous request. The device may
+take either for its answer. An acknowledgment that the request overtakes, on the network or in a busy
+server, counts as a later one. To be safe from all these, a device has to use a new port each time.
 
 ## Symbolic links
 
@@ -79,9 +79,10 @@ It may have `.` and `..` parts, though the name that a device sends may not.
 | **leads out of its release,** even to another release | error 2 |
 | meets a link and can't be served for any other reason | error 2 |
 
-The log gives the reason for each. To share a file between releases, use a hard link or a copy. A target may go out and straight back
-in, as `/tmp/boot/v1/fw.bin` and `../v1/fw.bin` do in v1, but it stops working in a copy named v2.
-`promote` doesn't check where links lead, and they aren't listed in SHA256SUMS.
+The log gives the reason for each. To share a file between releases, use a hard link or a copy. A
+target may go out and straight back in, as `/tmp/boot/v1/fw.bin` and `../v1/fw.bin` do in v1, but it
+stops working in a copy named v2. `promote` doesn't check where links lead, and they aren't listed in
+SHA256SUMS.
 
 Changing or removing a link has no effect on a running transfer. Other devices are served while links
 are being followed. Eight of the longest targets take about 20 ms, or a second if they lead 16,000
@@ -135,9 +136,10 @@ The limits of a boot are these:
   that the old boot had already made from the same port is still a repeat.
 - While a listed release is being removed, a file that has gone may be "not found".
 
-A boot between transfers takes about 400 bytes, its first file's name and no file descriptor. But if the system doesn't
-report when a folder was created, as before Linux 5.8, each release that has boots takes one. A call
-of `status` pauses the server for about 15 ms with 50,000 boots, and 60 ms with 500,000.
+A boot between transfers takes about 400 bytes besides its first file's name, and no file descriptor.
+But if the system doesn't report when a folder was created, as before Linux 5.8, each release that
+has boots takes one. A call of `status` pauses the server for about 15 ms with 50,000 boots, and 60 ms
+with 500,000.
 
 ## Unfinished releases
 

@@ -1,5 +1,8 @@
 # Reviews
 
+Bugs 1, 2, 6, 7, 9 and 10 have been mended, and so has the recipe's removal of the current release.
+Bugs 3, 4, 5 and 8 still stand.
+
 ## 2027-01-06, of 0b88885
 
 Five bugs, each seen on the built program. In every case v1 is current at first, and v1 and v2 each

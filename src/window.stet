@@ -39,7 +39,7 @@ pub type Window {
   progress_at: MonotonicTime = MonotonicTime.distant_past(),  // when `acknowledged` last moved
   sent_at: MonotonicTime = MonotonicTime.distant_past(),  // when the latest burst went out
   busy_since: MonotonicTime = MonotonicTime.distant_past(),  // when the device began this window
-  was_prompted: Bool = false,  // whether the device has given such an answer
+  was_prompted: Bool = false,  // whether a first resend has ever brought a prompt, short answer
   timeout: Duration = shortest_timeout,
   pace: Pace = Pace.new(),
 }
