@@ -1,46 +1,22 @@
 // These tests run the real main with a boot gap, and each device on a simulated machine of its own.
 import io
 import net
-import sim
 import tasks
-import server/scenarios {
-  CommandResult, host, main_host, run_command, send_sigterm, start, write_file,
+import server/scenarios { main_host, run_command, send_sigterm, start, write_file }
+import ./kit/client { begin, begin_with, fetch, new_client }
+import ./kit/site {
+  contents, interrupt_each_step, let_files_age, pause, promote, remove, serve_command, stage,
+  status, with_server, write_fresh,
 }
-import ./main
-import ./site { ask, ask_with, contents, fetch, pause, promote, read_request, remove, send_request }
+import ./kit/wire { ack, read_request }
 
 with scenarios
 
-const serve = "serve --root boot --host 0.0.0.0 --port 8090"
-
-fn stage(folder: Str, release: Str) {
-  for name in ["k", "d", "r"] { write_file("boot/{folder}/{name}", contents(release, name)) }
-}
-
-// Starts a server on which v1 is current and v2 is staged. Only v2 has `new`.
-fn with_server(options: Str = "--boot-gap 3 --status-port 7000", scene: fn()) {
-  arguments = "{serve} {options}"
-  scenarios.run(
-    main.main,
-    settings: arguments.words().list(),
-    files: [("boot/current", "v1\n"), ("boot/v2/new", contents("v2", "new"))],
-    () => {
-      for release in ["v1", "v2"] { stage(release, release) }
-      expect host("a").address() == "10.0.0.2" and host("b").address() == "10.0.0.3"
-      pause(100ms)
-      scene()
-    },
-  )
-}
-
-fn status() -> Text {
-  outcome = run_command("status --port 7000")
-  expect outcome.exit_code == 0 and outcome.stderr == ""
-  outcome.stdout
-}
+const short_gap = "--boot-gap 3 --status-port 7000"
+const long_gap = "--boot-gap 30 --status-port 7000"
 
 test "a boot stays on its release through a promotion, until the device pauses for the gap" {
-  with_server(() => {
+  with_server(short_gap, () => {
     expect fetch("a", "k") == "v1 k"
     promote("v2")
     pause(2s)
@@ -56,7 +32,7 @@ test "a boot stays on its release through a promotion, until the device pauses f
 }
 
 test "without a gap, each file is from the current release" {
-  with_server("", () => {
+  with_server(() => {
     expect fetch("a", "k") == "v1 k"
     promote("v2")
     expect fetch("a", "d") == "v2 d"
@@ -64,9 +40,10 @@ test "without a gap, each file is from the current release" {
 }
 
 test "a slow transfer or a refusal keeps a boot going, but a forbidden name begins none" {
-  with_server(() => {
+  with_server(short_gap, () => {
+    write_fresh("v2", "new")
     _ = tasks.all(
-      () => { expect ask("a", "k").finish(pace: 500ms) == "v1 k" },
+      () => { expect begin("a", "k").finish(pace: 500ms) == "v1 k" },
       () => {
         pause(1s)
         expect fetch("b", "../new") == "error 2"
@@ -83,7 +60,7 @@ test "a slow transfer or a refusal keeps a boot going, but a forbidden name begi
 }
 
 test "any refused read request keeps a boot going, but an upload doesn't" {
-  with_server(() => {
+  with_server(short_gap, () => {
     (opcode, fields, refusal, next) = each(
       (1, "../v2/d\0octet\0", "error 2", "v1 r"),
       (1, "//k\0octet\0", "error 2", "v1 r"),
@@ -94,25 +71,23 @@ test "any refused read request keeps a boot going, but an upload doesn't" {
     expect fetch("a", "k") == "v1 k"
     promote("v2")
     pause(2s)
-    expect ask_with("a", concat([[0, u8(opcode)], fields])).finish() == refusal
+    expect begin_with("a", concat([[0, u8(opcode)], fields])).finish() == refusal
     pause(2s)
     expect fetch("a", "r") == next
   })
 }
 
 test "a device keeps its boot while it asks a server that has no socket to answer from" {
-  with_server(() => {
+  with_server(short_gap, () => {
     expect fetch("a", "k") == "v1 k"
     promote("v2")
     since = scenarios.checkpoint()
-    host("a").run_function(() => {
-      socket = net.listen_udp("0.0.0.0", 0)
-      for _ in 0..3 {
-        Udp.listen.answer_next(:failed(:too_many))
-        send_request(socket, read_request("d"))
-        pause(2s)
-      }
-    })
+    client = new_client("a")
+    for _ in 0..3 {
+      Udp.listen.answer_next(:failed(:too_many))
+      client.send_request(read_request("d"))
+      pause(2s)
+    }
 
     expect since.log_lines().count(line => line.contains("no socket")) == 3
     expect fetch("a", "d") == "v1 d"
@@ -120,7 +95,7 @@ test "a device keeps its boot while it asks a server that has no socket to answe
 }
 
 test "asking for the first file again begins a new boot" {
-  with_server(() => {
+  with_server(short_gap, () => {
     expect fetch("a", "k") == "v1 k" and fetch("a", "d") == "v1 d"
     promote("v2")
     expect fetch("a", "d") == "v1 d"
@@ -133,7 +108,8 @@ test "asking for the first file again begins a new boot" {
 }
 
 test "a restart ends the boot even if it's refused" {
-  with_server(() => {
+  with_server(short_gap, () => {
+    write_fresh("v2", "new")
     promote("v2")
     expect fetch("a", "new") == "v2 new"
     promote("v1")
@@ -142,7 +118,7 @@ test "a restart ends the boot even if it's refused" {
 }
 
 test "a restart that gets error 0 ends the boot, and begins none" {
-  with_server(() => {
+  with_server(short_gap, () => {
     expect fetch("a", "k") == "v1 k"
     promote("v2")
     _writer = main_host().run_function(() => io.open_to_write("boot/v2/k"))
@@ -159,9 +135,9 @@ fn load() -> List<Text> {
 }
 
 test "a rollback reaches a device whose first choice only the bad release has" {
-  with_server("--boot-gap 30 --status-port 7000", () => {
+  with_server(long_gap, () => {
     for (release, name) in [("v1", "default"), ("v2", "default"), ("v2", "board")] {
-      write_file("boot/{release}/{name}", contents(release, name))
+      write_fresh(release, name)
     }
 
     expect load() == ["error 1", "v1 default", "v1 k"]
@@ -173,8 +149,8 @@ test "a rollback reaches a device whose first choice only the bad release has" {
 }
 
 test "a request for a missing file begins a boot, and only that name restarts it" {
-  with_server("--boot-gap 30 --status-port 7000", () => {
-    write_file("boot/v2/env", contents("v2", "env"))
+  with_server(long_gap, () => {
+    write_fresh("v2", "env")
     expect fetch("a", "../k") == "error 2" and status() == ""
     expect fetch("a", "env") == "error 1" and status() == "10.0.0.2 v1\n"
     promote("v2")
@@ -186,19 +162,19 @@ test "a request for a missing file begins a boot, and only that name restarts it
 }
 
 test "a request that is ignored as a repeat isn't a restart" {
-  with_server(() => {
-    download = ask("a", "k")
+  with_server(short_gap, () => {
+    download = begin("a", "k")
     promote("v2")
-    host("a").run_function(() => send_request(download.socket, read_request("k")))
+    download.send_request(read_request("k"))
     pause(100ms)
     expect download.finish() == "v1 k" and fetch("a", "d") == "v1 d"
   })
 }
 
 test "a transfer from before a restart stays on its release, and keeps no boot going" {
-  with_server(() => {
+  with_server(short_gap, () => {
     expect fetch("a", "k") == "v1 k"
-    earlier = ask("a", "r")
+    earlier = begin("a", "r")
     promote("v2")
     expect fetch("a", "k") == "v2 k"
     promote("v1")
@@ -210,13 +186,13 @@ test "a transfer from before a restart stays on its release, and keeps no boot g
 }
 
 test "a restart doesn't stop a transfer that has been acknowledged, or has yet to be answered" {
-  with_server(() => {
+  with_server(short_gap, () => {
     expect fetch("a", "k") == "v1 k"
-    running = ask("a", "r")
-    _ = Udp.reply(running.socket, running.server, [0, 4, 0, 1])
-    lost = site.receive(running.socket)
+    running = begin("a", "r")
+    lost = running.acknowledge(1)
+    expect not lost.is_empty()
 
-    write_file("boot/v1/d", contents("v1", "d"))  // A request for a new file waits for 20 ms.
+    write_fresh("v1", "d")
     files = tasks.all(
       () => fetch("a", "d"),
       () => {
@@ -225,18 +201,19 @@ test "a restart doesn't stop a transfer that has been acknowledged, or has yet t
       },
     )
 
-    expect files == ("v1 d", "v1 k") and site.receive(running.socket) == lost
+    expect files == ("v1 d", "v1 k") and running.receive(5s) == lost
   })
 }
 
 test "a boot whose release was removed gets error 0, even once a new folder has its name" {
-  with_server(() => {
+  with_server(short_gap, () => {
+    write_fresh("v2", "new")
     expect fetch("a", "k") == "v1 k"
-    download = ask("a", "r")
+    download = begin("a", "r")
     promote("v2")
     remove("v1")
     expect download.finish() == "v1 r" and fetch("a", "d") == "error 0"
-    stage("v1", "restaged")
+    for name in ["k", "d", "r"] { write_file("boot/v1/{name}", contents("restaged", name)) }
     promote("v1")
     expect fetch("b", "d") == "restaged d"
     expect fetch("a", "d") == "error 0" and fetch("a", "new") == "error 0"
@@ -245,7 +222,7 @@ test "a boot whose release was removed gets error 0, even once a new folder has 
 }
 
 test "a boot isn't sent a file that is open for writing" {
-  with_server(() => {
+  with_server(short_gap, () => {
     expect fetch("a", "k") == "v1 k"
     promote("v2")
     _writer = main_host().run_function(() => io.open_to_write("boot/v1/d"))
@@ -254,8 +231,8 @@ test "a boot isn't sent a file that is open for writing" {
 }
 
 test "the first file is the first that was asked for, even if it's slower to open" {
-  with_server(() => {
-    write_file("boot/v1/k", contents("v1", "k"))  // A request for a new file waits for 20 ms.
+  with_server(short_gap, () => {
+    write_fresh("v1", "k")
     files = tasks.all(
       () => fetch("a", "k"),
       () => {
@@ -296,13 +273,13 @@ test "stopping the server forgets every boot" {
 test "a gap is a whole number from 1 to 3,600" {
   with_server("--boot-gap 1", () => {
     for gap in ["0", "3601", "-1", "1.5", "3s", ""] {
-      expect run_command("{serve} --boot-gap {gap}").exit_code == 2
+      expect run_command("{serve_command} --boot-gap {gap}").exit_code == 2
     }
   })
 }
 
 test "a device that restarts goes to the end of the list" {
-  with_server(() => {
+  with_server(short_gap, () => {
     for device in ["a", "b", "a"] { expect fetch(device, "k") == "v1 k" }
     expect fetch("b", "d") == "v1 d"
     expect status() == "10.0.0.3 v1\n10.0.0.2 v1\n"
@@ -310,8 +287,8 @@ test "a device that restarts goes to the end of the list" {
 }
 
 test "a silent device is listed until a gap after it's dropped" {
-  with_server(() => {
-    _download = ask("a", "k")
+  with_server(short_gap, () => {
+    _download = begin("a", "k")
     pause(8s)
     expect status() == "10.0.0.2 v1\n"
     pause(4800ms)
@@ -322,13 +299,12 @@ test "a silent device is listed until a gap after it's dropped" {
 }
 
 test "a release that isn't listed can be removed, wherever a promotion comes in a boot's start" {
-  with_server(() => {
-    if each(false, true) { stage("v1", "v1") }  // A request for a new file waits for 20 ms.
+  with_server(short_gap, () => {
+    write_fresh("v2", "new")
+    let_files_age()
+    if each(false, true) { write_fresh("v1", "k") }
     (name, in_v1) = each(("k", "v1 k"), ("new", "error 1"))
-    step = each(1..=60)
-    (first, promoted) = sim.pause_at_file_operation(
-      step,
-      1s,
+    (first, _) = interrupt_each_step(
       () => tasks.all(
         () => fetch("a", name),
         () => {
@@ -338,17 +314,16 @@ test "a release that isn't listed can be removed, wherever a promotion comes in 
           }
         },
       ).0,
-      _ => main_host().edit_disk(disk => disk.write_file("boot/current", "v2\n")),
+      () => main_host().edit_disk(disk => disk.write_file("boot/current", "v2\n")),
     )
 
     files = [first, fetch("a", "d")]
     expect files == [in_v1, "v1 d"] or files == ["v2 {name}", "v2 d"]
-    if step == 60 { expect promoted is none }  // So no step was left out.
   })
 }
 
 test "callers that send things, or do nothing, change no boot and hold nobody up" {
-  with_server(() => {
+  with_server(short_gap, () => {
     expect fetch("a", "k") == "v1 k"
     promote("v2")
     callers =
@@ -359,7 +334,7 @@ test "callers that send things, or do nothing, change no boot and hold nobody up
 }
 
 test "no list is made for a caller that has already hung up or sent something" {
-  with_server(() => {
+  with_server(short_gap, () => {
     main_host().pause(1s)
     caller = net.connect("127.0.0.1", 7000)
     if each(true, false) { Net.shutdown(caller) } else { caller.add("x") }
@@ -370,7 +345,7 @@ test "no list is made for a caller that has already hung up or sent something" {
 }
 
 test "a status port needs a gap, and has to be free" {
-  with_server(() => {
+  with_server(short_gap, () => {
     second = "serve --root boot --host 0.0.0.0 --port 7001"
     expect run_command("{second} --status-port 7002").exit_code == 2
     outcome = run_command("{second} --boot-gap 3 --status-port 7000")
@@ -379,8 +354,8 @@ test "a status port needs a gap, and has to be free" {
 }
 
 test "the server stops cleanly in the middle of a boot, and status then fails" {
-  with_server(() => {
-    _download = ask("a", "k")
+  with_server(short_gap, () => {
+    _download = begin("a", "k")
     since = scenarios.checkpoint()
     send_sigterm()
     expect since.exit_codes() == [0] and scenarios.checkpoint().at - since.at < 500

@@ -1,12 +1,14 @@
 // These tests run the real main on releases that have symbolic links.
 import file_details
 import io
-import sim
 import system
 import tasks
-import server/scenarios { main_host, run_command, write_file }
-import ./main
-import ./site { ask, ask_with, contents, fetch, pause, promote, read_request, receive, remove }
+import server/scenarios { main_host, write_file }
+import ./kit/client { Client, begin, begin_with, eventually, fetch }
+import ./kit/site {
+  contents, interrupt_each_step, let_files_age, pause, promote, remove, with_server, write_fresh,
+}
+import ./kit/wire { ack, window_request }
 
 with scenarios
 
@@ -18,53 +20,42 @@ fn link(path: Str, target: Str) {
   })
 }
 
-fn stage(release: Str, kernel: Str) {
-  for name in [kernel, "menu", "boards/menu", "boards/a/dtb"] {
-    write_file("boot/{release}/{name}", contents(release, name))
-  }
+// Starts a server whose `k` is a link to a kernel, and whose `cfg` is a link to a folder.
+fn with_links(options: Str = "", scene: fn()) {
+  with_server(options, () => {
+    for (release, kernel) in [("v1", "k-5.1"), ("v2", "k-6.0")] {
+      for name in [kernel, "menu", "boards/menu", "boards/a/dtb"] { write_fresh(release, name) }
+      link("{release}/k", kernel)
+      link("{release}/cfg", "./boards/a")
+      link("{release}/boards/a/default", "../menu")
+    }
 
-  link("{release}/k", kernel)
-  link("{release}/cfg", "./boards/a")
-  link("{release}/boards/a/default", "../menu")
-}
-
-// Starts a server on which v1 is current and v2 is staged.
-fn with_server(options: Str = "", scene: fn()) {
-  arguments = "serve --root boot --host 0.0.0.0 --port 8090 {options}"
-  scenarios.run(
-    main.main,
-    settings: arguments.words().list(),
-    files: [("boot/current", "v1\n")],
-    () => {
-      stage("v1", "k-5.1")
-      stage("v2", "k-6.0")
-      pause(100ms)
-      scene()
-    },
-  )
+    let_files_age()
+    scene()
+  })
 }
 
 // Acknowledges a block, and returns the contents of the next few.
-fn take_after(download: site.Download, acknowledged: u8, count: Int) -> List<u8> {
-  _ = Udp.reply(download.socket, download.server, [0, 4, 0, acknowledged])
+fn take_after(client: Client, acknowledged: Int, count: Int) -> List<u8> {
+  client.send(ack(acknowledged))
   var received = List<u8>()
-  for _ in 0..count { received.extend(receive(download.socket).1[4..]) }
+  for _ in 0..count { received.extend(client.receive(eventually)[4..]) }
   received
 }
 
 test "a link is served as the file that it leads to, with or without a window" {
-  with_server(() => {
+  with_links(() => {
     name = each("k", "/k")
     expect fetch("a", name) == "v1 k-5.1"
 
-    download = ask_with("a", concat([read_request(name), "windowsize\04\0"]))
+    download = begin_with("a", window_request(name, 4))
     received = take_after(download, 0, 4) + take_after(download, 4, 4) + take_after(download, 8, 2)
     expect received == contents("v1", "k-5.1").bytes
   })
 }
 
 test "a link may be a folder on the way" {
-  with_server(() => {
+  with_links(() => {
     expect fetch("a", "cfg/dtb") == "v1 boards/a/dtb"
     expect fetch("a", "cfg/default") == "v1 boards/menu"
     for name in ["cfg/none", "cfg", "k/x"] { expect fetch("a", name) == "error 1" }
@@ -73,7 +64,7 @@ test "a link may be a folder on the way" {
 }
 
 test "a chain of 8 links is served, but not a longer one, a loop or a link to nothing" {
-  with_server(() => {
+  with_links(() => {
     link("v1/l1", "k-5.1")
     for number in 2..=9 { link("v1/l{number}", "l{number - 1}") }
     link("v1/x", "y")
@@ -85,7 +76,7 @@ test "a chain of 8 links is served, but not a longer one, a loop or a link to no
 }
 
 test "no link gets a device a file from outside its release" {
-  with_server(each("", "--boot-gap 30"), () => {
+  with_links(each("", "--boot-gap 30"), () => {
     for target in ["../v2/k-6.0", "/here/boot/v2/k-6.0", "cfg/../../../current", "../none"] {
       link("v1/out", target)
       expect fetch("a", "out") == "error 2"
@@ -97,7 +88,7 @@ test "no link gets a device a file from outside its release" {
 }
 
 test "the log says why a link is refused" {
-  with_server(each("", "--boot-gap 30"), () => {
+  with_links(each("", "--boot-gap 30"), () => {
     link("v1/out", "../v2/k")
     link("v1/loop", "loop")
     link("v1/l1", "k-5.1")
@@ -121,20 +112,20 @@ test "the log says why a link is refused" {
 }
 
 test "a transfer outlasts a change to its link, and the removal of its release" {
-  with_server(() => {
-    download = ask("a", "k")
-    var received = download.packet[4..] + take_after(download, 1, 1)
+  with_links(() => {
+    download = begin("a", "k")
+    var received = download.answer[4..] + take_after(download, 1, 1)
     link("v1/k", "menu")
-    for number in 2..4 { received += take_after(download, u8(number), 1) }
+    for number in 2..4 { received += take_after(download, number, 1) }
     promote("v2")
     remove("v1")
-    for number in 4..10 { received += take_after(download, u8(number), 1) }
+    for number in 4..10 { received += take_after(download, number, 1) }
     expect received == contents("v1", "k-5.1").bytes and fetch("a", "k") == "v2 k-6.0"
   })
 }
 
 test "a link's file isn't served while it's open for writing" {
-  with_server(each("", "--boot-gap 30"), () => {
+  with_links(each("", "--boot-gap 30"), () => {
     (name, path) = each(("k", "k-5.1"), ("cfg/dtb", "boards/a/dtb"))
     writer = main_host().run_function(() => io.open_to_write(system.any_path("boot/v1/{path}")))
     expect fetch("a", name) == "error 0"
@@ -144,62 +135,59 @@ test "a link's file isn't served while it's open for writing" {
 }
 
 test "a boot's first file goes by the name that was asked for" {
-  with_server("--boot-gap 30", () => {
+  with_links("--boot-gap 30", () => {
     expect fetch("a", "k") == "v1 k-5.1"
     promote("v2")
     expect fetch("a", "k-5.1") == "v1 k-5.1"
-    expect ask_with("a", concat([[0, 1], "k\0netascii\0"])).finish() == "error 4"
+    expect begin_with("a", concat([[0, 1], "k\0netascii\0"])).finish() == "error 4"
     expect fetch("a", "cfg/dtb") == "v1 boards/a/dtb"
     expect fetch("a", "k") == "v2 k-6.0" and fetch("a", "cfg/dtb") == "v2 boards/a/dtb"
   })
 }
 
-// Fetches `k`, and runs `change` before each of that request's file operations in turn. Also
-// returns whether there was such an operation.
-fn fetch_during(change: fn()) -> (Text, Bool) {
-  step = each(1..=60)
-  (outcome, changed) = sim.pause_at_file_operation(step, 1s, () => fetch("a", "k"), _ => change())
-  if step == 60 { expect changed is none }  // So no step was left out.
-  (outcome, changed is not none)
-}
-
 test "a request gets the old file or the new, wherever a link or a file is replaced in its steps" {
-  with_server(() => {
+  with_links(() => {
     swap = each("link by link", "file by link", "link by file")
-    (outcome, _) = fetch_during(() => match swap {
-      "link by link" => link("v1/k", "menu")
-      "file by link" => link("v1/k-5.1", "menu")
-      else => main_host().run_function(() => io.rename("boot/v1/menu", "boot/v1/k"))
-    })
+    (outcome, _) = interrupt_each_step(
+      () => fetch("a", "k"),
+      () => match swap {
+        "link by link" => link("v1/k", "menu")
+        "file by link" => link("v1/k-5.1", "menu")
+        else => main_host().run_function(() => io.rename("boot/v1/menu", "boot/v1/k"))
+      },
+    )
 
     expect outcome == "v1 k-5.1" or outcome == "v1 menu"
   })
 }
 
 test "a request stays in its release, wherever a link out of it appears in its steps" {
-  with_server(() => {
+  with_links(() => {
     link("v1/k", "cfg/dtb")
     path = each("boards", "boards/a/dtb")
-    (outcome, was_changed) = fetch_during(() => {
-      link("v1/out", "/here/boot/v2/{path}")
-      expect main_host().run_function(() => io.Folder.open_to_edit("boot/v1").swap("out", path))
-    })
+    (outcome, changed) = interrupt_each_step(
+      () => fetch("a", "k"),
+      () => {
+        link("v1/out", "/here/boot/v2/{path}")
+        expect main_host().run_function(() => io.Folder.open_to_edit("boot/v1").swap("out", path))
+      },
+    )
 
-    expect outcome == "v1 boards/a/dtb" or (was_changed and outcome == "error 2")
+    expect outcome == "v1 boards/a/dtb" or (changed is not none and outcome == "error 2")
   })
 }
 
 test "the test for a writer is of the file that was opened, wherever its link changes" {
-  with_server(() => {
+  with_links(() => {
     _writer = main_host().run_function(() => io.open_to_write("boot/v1/k-5.1"))
-    (outcome, _) = fetch_during(() => link("v1/k", "menu"))
+    (outcome, _) = interrupt_each_step(() => fetch("a", "k"), () => link("v1/k", "menu"))
     expect outcome == "error 0" or outcome == "v1 menu"
   })
 }
 
 test "a new file is tested for a writer again, even if its link has changed meanwhile" {
-  with_server(() => {
-    write_file("boot/v1/k-5.1", contents("v1", "k-5.1"))  // A request for it waits for 20 ms.
+  with_links(() => {
+    write_fresh("v1", "k-5.1")
     (outcome, _writer) = tasks.all(
       () => fetch("a", "k"),
       () => {
@@ -214,18 +202,21 @@ test "a new file is tested for a writer again, even if its link has changed mean
 }
 
 test "a request goes on to the new release, wherever the old one is removed among its links" {
-  with_server(() => {
-    (outcome, _) = fetch_during(() => {
-      write_file("boot/current", "v2\n")
-      remove("v1")
-    })
+  with_links(() => {
+    (outcome, _) = interrupt_each_step(
+      () => fetch("a", "k"),
+      () => {
+        write_file("boot/current", "v2\n")
+        remove("v1")
+      },
+    )
 
     expect outcome == "v1 k-5.1" or outcome == "v2 k-6.0"
   })
 }
 
 test "a disk that fails as a link is read gives error 0" {
-  with_server(() => {
+  with_links(() => {
     FileInfo.read_link_in.answer_next(:failed(:other))
     expect fetch("a", "k") == "error 0" and fetch("a", "k") == "v1 k-5.1"
   })

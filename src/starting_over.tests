@@ -4,109 +4,65 @@ import io
 import net
 import sim
 import tasks
-import server/scenarios { host, main_host, write_file }
-import ./main
-import ./site {
-  Download, ask, contents, pause, promote, read_request, receive, send_request, window_request,
-}
+import server/scenarios { main_host, write_file }
+import ./kit/client { Client, begin, eventually, new_client }
+import ./kit/site { contents, let_files_age, pause, promote, with_server, write_fresh }
+import ./kit/wire { Datagram, ack, read_request, window_request }
 
 with scenarios
 
-// Starts a server on which v1 is current and v2 is staged. A release's `cfg` has one block.
-fn with_server(options: Str = "", scene: fn()) {
-  arguments = "serve --root boot --host 0.0.0.0 --port 8090 {options}"
-  scenarios.run(
-    main.main,
-    settings: arguments.words().list(),
-    files: [("boot/current", "v1\n")],
-    () => {
-      for release in ["v1", "v2"] {
-        for name in ["k", "d", "r"] { write_file("boot/{release}/{name}", contents(release, name)) }
-        write_file("boot/{release}/cfg", "{release} cfg")
-      }
-
-      pause(100ms)
-      scene()
-    },
-  )
-}
-
-fn new_port() -> net.Socket { host("a").run_function(() => net.listen_udp("0.0.0.0", 0)) }
-
-fn send(socket: net.Socket, request: [u8]) {
-  host("a").run_function(() => send_request(socket, request))
-}
-
-// Returns the packets that have come by the end of this time, and who sent each.
-fn listen(socket: net.Socket, time: Duration) -> List<(net.Peer, List<u8>)> {
-  end = Clock.monotonic() + time
-  var heard = List<(net.Peer, List<u8>)>()
-  loop {
-    var packet = List<u8>()
-    :ok(_, sender) = tasks.limit_waits(
-      end - Clock.monotonic(),
-      () => Udp.receive(socket, edit packet, 516),
-    ) else return heard
-    heard.push((sender, packet))
-  }
-}
-
-// Sends a request, and returns the next packet as the start of a download.
-fn ask_from(take socket: net.Socket, request: [u8]) -> Download {
-  send(socket, request)
-  (server, packet) = receive(socket)
-  Download { socket, server, packet }
-}
-
-fn acknowledge(socket: net.Socket, server: net.Peer, number: u8) {
-  _ = Udp.reply(socket, server, [0, 4, 0, number])
+// Gives each release a file of one block, so that one lost acknowledgment leaves its transfer
+// running.
+fn add_cfg() {
+  for release in ["v1", "v2"] { write_file("boot/{release}/cfg", "{release} cfg") }
+  let_files_age()
 }
 
 test "a port isn't sent its previous file again while its next is being opened" {
   with_server(() => {
-    Download { socket, .. } = ask("a", "cfg")
+    add_cfg()
+    var client = begin("a", "cfg")
     pause(990ms)
-    write_file("boot/v1/r", contents("v1", "r"))  // A request for a new file waits for 20 ms.
-    expect ask_from(socket, read_request("r")).finish() == "v1 r"
+    write_fresh("v1", "r")
+    expect client.fetch(read_request("r")) == "v1 r"
   })
 }
 
 test "a port whose next request is refused is sent nothing more" {
   with_server(() => {
-    Download { socket, .. } = ask("a", "cfg")
-    refused = ask_from(socket, read_request("none"))
-    expect refused.finish() == "error 1" and listen(refused.socket, 20s).is_empty()
+    add_cfg()
+    var client = begin("a", "cfg")
+    expect client.fetch(read_request("none")) == "error 1" and client.listen(20s).is_empty()
   })
 }
 
 test "a port that asks for the same file again is sent nothing more of the first transfer" {
   with_server(() => {
-    Download { socket, server, .. } = ask("a", "k")
-    acknowledge(socket, server, 1)
-    expect listen(socket, 500ms).size == 1
-    second = ask_from(socket, read_request("k"))
-    expect second.finish() == "v1 k" and listen(second.socket, 20s).is_empty()
+    var client = begin("a", "k")
+    client.send(ack(1))
+    expect client.listen(500ms).size == 1
+    expect client.fetch(read_request("k")) == "v1 k" and client.listen(20s).is_empty()
   })
 }
 
 test "a device whose request the network repeats goes on with its transfer, even if it's slow" {
   with_server(() => {
-    Download { socket, server, packet } = ask("a", "k")
-    var received = copy packet[4..]
+    client = begin("a", "k")
+    var received = copy client.answer[4..]
     pace = each(100ms, 2500ms)
     for number in 1..10 {
-      acknowledge(socket, server, u8(number))
+      client.send(ack(number))
       if number == 1 {
         pause(10ms)
-        send(socket, read_request("k"))
+        client.send_request(read_request("k"))
       }
 
       if number == 4 {
-        _ = listen(socket, 10ms)  // Block 5 is lost.
+        _ = client.listen(10ms)  // Block 5 is lost.
         pause(1s)
       }
 
-      (_, next) = listen(socket, pace).first_where(((sender, _)) => sender == server)
+      next = client.listen(pace).first_where(heard => heard.sender == client.transfer)?.packet
         else panic("the next block never came")
       expect next[3] == number + 1
       received.extend(next[4..])
@@ -116,25 +72,23 @@ test "a device whose request the network repeats goes on with its transfer, even
   })
 }
 
+fn request_with(has_window: Bool, name: Str) -> List<u8> {
+  if has_window { window_request(name, 4) } else { read_request(name) }
+}
+
 test "a device that restarts on the same ports boots from one release" {
   with_server("--boot-gap 30", () => {
     has_window = each(false, true)
-    requests = ["k", "d", "r"].map(name => if has_window {
-      window_request(name)
-    } else {
-      read_request(name)
-    })
-
-    kernel = ask_from(new_port(), requests[0])
-    expect kernel.finish() == "v1 k"
-    unanswered = ask_from(new_port(), requests[1])
+    var first = new_client("a"), second = new_client("a"), third = new_client("a")
+    expect first.fetch(request_with(has_window, "k")) == "v1 k"
+    expect not second.ask(request_with(has_window, "d")).is_empty()
     promote("v2")
-    _ = listen(unanswered.socket, each(1ms, 5s))
+    _ = second.listen(each(1ms, 5s))
 
-    expect ask_from(take kernel.socket, requests[0]).finish() == "v2 k"
+    expect first.fetch(request_with(has_window, "k")) == "v2 k"
     pause(each(0s, 1500ms))
-    expect ask_from(take unanswered.socket, requests[1]).finish() == "v2 d"
-    expect ask_from(new_port(), requests[2]).finish() == "v2 r"
+    expect second.fetch(request_with(has_window, "d")) == "v2 d"
+    expect third.fetch(request_with(has_window, "r")) == "v2 r"
   })
 }
 
@@ -143,7 +97,7 @@ type Wish = cfg | k | k_by_windows | missing | forbidden | upload
 fn request_for(wish: Wish) -> List<u8> {
   match wish {
     :cfg | :k | :missing => read_request(wish.name)
-    :k_by_windows => window_request("k")
+    :k_by_windows => window_request("k", 4)
     :forbidden => read_request("../k")
     :upload => concat([[0, 2], "k\0octet\0"])
   }
@@ -161,7 +115,7 @@ type Action =
 
 // A device with one port, which takes whatever comes for the answer to its latest request.
 type Device {
-  socket: net.Socket,
+  client: Client,
   wish: Wish? = none,
   is_repeatable: Bool = false,
   latest: (net.Peer, u8)? = none,  // the last block that has come since it asked, and its sender
@@ -177,17 +131,17 @@ fn Device.ask(edit self, wish: Wish) {
   }
 
   (@wish, @is_repeatable) = (wish, true)
-  send(@socket, request_for(wish))
+  @client.send_request(request_for(wish))
 
   // A block may have been on its way already.
-  for (sender, packet) in listen(@socket, 1ms) {
+  for Datagram { sender, packet } in @client.listen(1ms) {
     @senders.add(sender)
     if @expects(sender, packet) { @take_in(sender, packet) } else { @left.add(sender) }
   }
 }
 
 fn Device.listen(edit self, time: Duration) {
-  for (sender, packet) in listen(@socket, time) {
+  for Datagram { sender, packet } in @client.listen(time) {
     expect @expects(sender, packet)
     @senders.add(sender)
     @take_in(sender, packet)
@@ -214,18 +168,19 @@ test "a port is only sent blocks for its latest request, and that one is answere
 ) {
   sim.set_max_delay(0ms)
   with_server(each("", "--boot-gap 30"), () => {
-    var device = Device { socket: new_port() }
+    add_cfg()
+    var device = Device { client: new_client("a") }
     var is_v1_current = true
     for action in actions.first_items(20) {
       match action {
         :ask(wish) => device.ask(wish)
         :acknowledge => if device.latest is some((sender, number)) {
-          acknowledge(device.socket, sender, number)
+          _ = Udp.reply(device.client.socket, sender, ack(number))
           device.acknowledged.push((sender, number))
           device.is_repeatable = false
         }
         :echo => for (sender, number) in device.acknowledged {
-          acknowledge(device.socket, sender, number)
+          _ = Udp.reply(device.client.socket, sender, ack(number))
         }
         :wait(tenths) => device.listen(100ms * tenths)
         :replace => main_host().run_function(() => io.save("boot/v1/cfg", "v1 cfg"))
@@ -263,17 +218,16 @@ type Start {
   acknowledges_next: Bool,
 }
 
-// Discards what the port has been sent, and a block that's on its way. Then it's as `ask_from`.
-fn ask_afresh(take socket: net.Socket, request: [u8], edit senders: Set<net.Peer>) -> Download {
-  _ = listen(socket, 1ms)
+// Asks, but discards what the port has been sent so far, and a block that's on its way.
+fn ask_afresh(edit client: Client, request: [u8], edit senders: Set<net.Peer?>) {
+  _ = client.listen(1ms)
   asked_at = Clock.monotonic()
-  var download = ask_from(socket, request)
-  while senders.has(download.server) and Clock.monotonic() < asked_at + 1ms {
-    (download.server, download.packet) = receive(download.socket)
+  expect not client.ask(request, eventually).is_empty()
+  while senders.has(client.transfer) and Clock.monotonic() < asked_at + 1ms {
+    expect not client.take_answer(eventually).is_empty()
   }
 
-  senders.add(download.server)
-  download
+  senders.add(client.transfer)
 }
 
 // What a release has under a name that the device asks for.
@@ -301,22 +255,20 @@ test "each start of a device gets all its answers from the release that is curre
       }
     }
 
-    var ports = List.filled_by(3, _ => new_port()), senders = Set<net.Peer>()
+    var clients = List.filled_by(3, _ => new_client("a")), senders = Set<net.Peer?>()
     for start in starts.first_items(6) {
       write_file("boot/current", start.release.name)
       pause(100ms * start.downtime)
       for i, name in names.first_items(start.files_fetched + 1) {
-        request = if has_window { window_request(name) } else { read_request(name) }
-        download = ask_afresh(ports.remove(start.ports[i]), request, edit senders)
+        edit client = clients[start.ports[i]]
+        ask_afresh(edit client, request_with(has_window, name), edit senders)
         if stocks[Int(start.release)][i] is not :file {
-          expect download.finish() == "error 1"
+          expect client.finish() == "error 1"
         } else if i < start.files_fetched {
-          expect download.finish() == "{start.release.name} {name}"
+          expect client.finish() == "{start.release.name} {name}"
         } else if start.acknowledges_next {
-          acknowledge(download.socket, download.server, if has_window { 0 } else { 1 })
+          client.send(ack(if has_window { 0 } else { 1 }))
         }
-
-        ports.insert(start.ports[i], take download.socket)
       }
     }
   })
