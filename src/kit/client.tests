@@ -2,10 +2,16 @@
 import net
 import server/scenarios { host }
 import ./site { contents, pause }
-import ./wire { Datagram, ack, error_code, read_request, receive_within }
+import ./wire {
+  Datagram, ack, error_code, option_ack, read_request, receive_burst, receive_within,
+  window_request,
+}
 
 // An answer that takes longer than this doesn't count as coming at once.
 const promptly = 50ms
+
+// The time until a resend. That's a second, and the server's simulated sending takes 2 ms.
+pub const one_timeout = 1003ms
 
 // For a test that doesn't mind when an answer comes.
 pub const eventually = 5s
@@ -104,4 +110,38 @@ pub fn fetch(device: Str, name: Str) -> Text { begin(device, name, eventually).f
 pub fn Client.fetch(edit self, request: [u8]) -> Text {
   expect not @ask(request, eventually).is_empty()
   @finish()
+}
+
+// A data packet of the release's `k`.
+pub fn block(release: Str, number: Int) -> List<u8> {
+  concat([[0, 3, 0, u8(number)], contents(release, "k")[(number - 1) * 512..].first_bytes(512)])
+}
+
+pub fn blocks(release: Str, first: Int, last: Int) -> List<List<u8>> {
+  List.filled_by(last - first + 1, i => block(release, first + i))
+}
+
+pub fn Client.burst(self, limit: Duration = promptly) -> List<List<u8>> {
+  receive_burst(@socket, limit).map(datagram => datagram.packet)
+}
+
+pub fn Client.burst_after(self, acknowledged: Int, limit: Duration = promptly) -> List<List<u8>> {
+  @send(ack(acknowledged))
+  @burst(limit)
+}
+
+// Asks for `k` with a window of four blocks, and expects the release's first four.
+pub fn begin_window(device: Str, release: Str) -> Client {
+  client = begin_with(device, window_request("k", 4))
+  expect client.answer == option_ack(4) and client.burst_after(0) == blocks(release, 1, 4)
+  client
+}
+
+// Acknowledges this block and each one after it, and expects just the rest of the release's `k`.
+pub fn Client.expect_rest(self, release: Str, acknowledged: Int, limit: Duration = promptly) {
+  for number in acknowledged..10 {
+    expect @acknowledge(number, limit) == block(release, number + 1)
+  }
+
+  expect @acknowledge(10, limit).is_empty()
 }
