@@ -5,8 +5,8 @@ import tasks
 import server/scenarios { main_host, run_command, send_sigterm, start, write_file }
 import ./kit/client { begin, begin_with, fetch, new_client }
 import ./kit/site {
-  contents, interrupt_each_step, let_files_age, pause, promote, remove, serve_command, stage,
-  status, with_server, write_fresh,
+  contents, interrupt_each_step, let_files_age, pause, promote, remove, serve_command, status,
+  with_server, write_fresh,
 }
 import ./kit/wire { ack, read_request }
 

@@ -7,6 +7,7 @@ import sim
 import system { FakeDisk, FakeLog }
 import tasks
 import ./boots { Boots }
+import ./kit/wire { Datagram, ack, receive_burst, receive_within, window_request }
 import ./server
 
 with Boots = boots.Devices.new(none)
@@ -129,8 +130,7 @@ fn block_in(packet: [u8], last_block: Int) -> Int {
 // Plays the device and its network until the server falls silent. Returns how many blocks it sent.
 fn download(edit device: Device, edit network: Network) -> Int {
   socket = net.listen_udp("127.0.0.1", 0)
-  request = concat([[0, 1], "fw\0octet\0windowsize\0{device.window_size}\0"])
-  _ = Udp.send(socket, "127.0.0.1", 69, request)
+  _ = Udp.send(socket, "127.0.0.1", 69, window_request("fw", device.window_size))
 
   var transfer: net.Peer? = none, blocks_sent = 0
   loop {
@@ -140,16 +140,11 @@ fn download(edit device: Device, edit network: Network) -> Int {
         network.send(:ack(device.received), answered_at)
       }
       some(:ack(block)) => {
-        ack = concat([[0, 4], u16.wrap(block).be_bytes()])
-        _ = Udp.reply(socket, transfer else panic("an answer to nothing"), ack)
+        _ = Udp.reply(socket, transfer else panic("an answer to nothing"), ack(block))
       }
       none => {
-        var packet = List<u8>()
         limit = network.next_arrival().map(arrival => arrival - now) else 20s
-        :ok(_, sender) = tasks.limit_waits(
-          limit,
-          () => Udp.receive(socket, edit packet, 516),
-        ) else {
+        Datagram { sender, packet } = receive_within(socket, limit) else {
           if network.in_flight.is_empty() { return blocks_sent }
           continue
         }
@@ -300,14 +295,7 @@ test "a device that pauses in only some of its windows isn't sent a window again
 
 // Returns the blocks of the next burst, and who sent them. There are none after 5 seconds' silence.
 fn next_burst(socket: net.Socket, last_block: Int) -> List<(Int, net.Peer)> {
-  var burst = List<(Int, net.Peer)>()
-  loop {
-    var packet = List<u8>()
-    limit = if burst.is_empty() { 5s } else { 1ms }
-    :ok(_, sender) =
-      tasks.limit_waits(limit, () => Udp.receive(socket, edit packet, 516)) else return burst
-    burst.push((block_in(packet, last_block), sender))
-  }
+  receive_burst(socket, 5s).map(heard => (block_in(heard.packet, last_block), heard.sender))
 }
 
 // Plays a quick device that keeps only the first packets of each burst. It acknowledges a whole
@@ -317,13 +305,13 @@ fn time_with_buffer(size: Int, buffer: Int, answer_time: Duration, last_block: I
   serve_firmware(last_block, () => {
     began = Clock.monotonic()
     socket = net.listen_udp("127.0.0.1", 0)
-    _ = Udp.send(socket, "127.0.0.1", 69, concat([[0, 1], "fw\0octet\0windowsize\0{size}\0"]))
+    _ = Udp.send(socket, "127.0.0.1", 69, window_request("fw", size))
     (_, transfer) = next_burst(socket, last_block)[0]
     var received = 0, acknowledged = 0, answers = true
     while received < last_block {
       if answers {
         _ = tasks.sleep(answer_time)
-        _ = Udp.reply(socket, transfer, concat([[0, 4], u16(received).be_bytes()]))
+        _ = Udp.reply(socket, transfer, ack(received))
         acknowledged = received
       }
 

@@ -3,19 +3,17 @@ import file_details
 import server/scenarios { CommandResult, check_all_or_nothing, main_host, power_loss, read_file }
 import server/scenarios { run_command, write_file }
 import ./checksums { Checksums }
-import ./main
+import ./kit/site { contents, without_server, write_fresh }
 
 with scenarios
 with Checksums = checksums.Lists.new()
 
+// v2 also has a folder.
 fn with_releases(scene: fn()) {
-  files: List<(Str, [u8])> = [
-    ("boot/current", "v1\n"),
-    ("boot/v1/fw", "one"),
-    ("boot/v2/fw", "two"),
-    ("boot/v2/board/fw", "two"),
-  ]
-  scenarios.run(main.main, autostart: false, files: files, scene)
+  without_server(() => {
+    write_fresh("v2", "board/k")
+    scene()
+  })
 }
 
 test "a promotion names the release in the pointer file" {
@@ -68,12 +66,12 @@ test "a promoted release outlasts a power cut, even if whoever staged it didn't 
   with_releases(() => {
     main_host().run_function(() => {
       io.make_folders("boot/v3", durable: false)
-      io.save("boot/v3/fw", "three", durable: false)
+      io.save("boot/v3/k", "three", durable: false)
     })
 
     expect run_command("promote v3 --root boot").exit_code == 0
     power_loss()
-    expect read_file("boot/current") == "v3\n" and read_file("boot/v3/fw") == "three"
+    expect read_file("boot/current") == "v3\n" and read_file("boot/v3/k") == "three"
   })
 }
 
@@ -82,7 +80,7 @@ fn with_open_releases(scene: fn()) { with_releases(() => main_host().run_functio
 
 fn pin_current() -> (Release, io.Folder) {
   var pinned: (Release, io.Folder)? = none
-  _ = open_and_pin("boot", "fw", (release, folder) => pinned = (release, folder))
+  _ = open_and_pin("boot", "k", (release, folder) => pinned = (release, folder))
   pinned else panic("nothing was pinned")
 }
 
@@ -93,9 +91,9 @@ test "a pinned release is read whatever the pointer says, even once its folder h
     (release, _folder) = pin_current()
     io.save("boot/current", each("v2\n", ""))
     io.save("boot/v1/added", "more")
-    expect open_pinned("boot", release, "fw").text() == "one"
+    expect open_pinned("boot", release, "k").text() == contents("v1", "k")[..512]
     expect open_pinned("boot", release, "/added").text() == "more"
-    expect open_pinned("boot", release, "board/fw") fails io.Error { reason: :missing, .. }
+    expect open_pinned("boot", release, "board/k") fails io.Error { reason: :missing, .. }
   })
 }
 
@@ -104,24 +102,24 @@ test "a pinned release that was removed isn't mistaken for what takes its name" 
     (release, _folder) = pin_current()
     io.remove_tree("boot/v1")
     match each("nothing", "folder", "other release", "link") {
-      "folder" => write_file("boot/v1/fw", "new")
+      "folder" => write_file("boot/v1/k", "new")
       "other release" => io.rename("boot/v2", "boot/v1")
       "link" => file_details.make_symlink("v2", "boot/v1")
       else => {}
     }
 
-    expect open_pinned("boot", release, each("fw", "missing")) fails NoRelease { .. }
+    expect open_pinned("boot", release, each("k", "missing")) fails NoRelease { .. }
   })
 }
 
 test "a release that is replaced as it's being pinned gives way to the new one" {
   with_open_releases(() => {
     var pinned = List<Text>()
-    image = open_and_pin("boot", "fw", (release, _) => {
+    image = open_and_pin("boot", "k", (release, _) => {
       io.save("boot/current", "v2\n")
       pinned.push(release.name)
     })
 
-    expect pinned == ["v1", "v2"] and image.text() == "two"
+    expect pinned == ["v1", "v2"] and image.text() == contents("v2", "k")[..512]
   })
 }

@@ -6,6 +6,7 @@ import net
 import system { FakeDisk, FakeLog }
 import tasks
 import ./boots { Boots }
+import ./kit/wire { Datagram, ack, read_request, receive_within, window_request }
 import ./server
 
 with fake_net
@@ -54,10 +55,7 @@ type Device {
 
 // Takes in packets until none has come for this long.
 fn Device.listen(edit self, limit: Duration) {
-  loop {
-    var packet = List<u8>()
-    :ok(_, sender) =
-      tasks.limit_waits(limit, () => Udp.receive(@socket, edit packet, 516)) else return
+  while receive_within(@socket, limit) is some(Datagram { sender, packet }) {
     match packet[..] {
       [0, 6, ..] => @latest = (sender, 0)
       [0, 3, 0, number, part, release, edition, ..] => {
@@ -79,14 +77,14 @@ fn Device.listen(edit self, limit: Duration) {
 }
 
 fn Device.ask(edit self, part: Part, offers_window: Bool) {
-  options = if offers_window { "windowsize\04\0" } else { "" }
-  _ = Udp.send(@socket, "127.0.0.1", 69, concat([[0, 1], "{part.name}\0octet\0{options}"]))
+  request = if offers_window { window_request(part.name, 4) } else { read_request(part.name) }
+  _ = Udp.send(@socket, "127.0.0.1", 69, request)
   @listen(reply_time)
 }
 
 fn Device.acknowledge(edit self) {
   (sender, number) = @latest else return
-  _ = Udp.reply(@socket, sender, concat([[0, 4], number.be_bytes()]))
+  _ = Udp.reply(@socket, sender, ack(number))
   @listen(reply_time)
 }
 

@@ -5,36 +5,14 @@ import io
 import sha256
 import tasks
 import server/scenarios {
-  CommandResult, checkpoint, main_host, read_file, remove_file, run_command, set_disk_fault,
-  udp_connect_to, write_bytes, write_file,
+  CommandResult, main_host, read_file, remove_file, run_command, set_disk_fault, write_file,
 }
-import ./main
+import ./kit/client { begin, block }
+import ./kit/site { contents, pause, with_server, without_server, write_fresh }
 
 with scenarios
 
-fn contents_of(path: Str) -> Text { path.pad_end(5000) }
-
-// Starts a server on which v1 is current and v2 is staged.
-fn with_server(scene: fn()) {
-  scenarios.run(
-    main.main,
-    settings: ["serve", "--root", "boot", "--host", "127.0.0.1", "--port", "8090"],
-    files: [
-      ("boot/current", "v1\n"),
-      ("boot/v1/k", contents_of("v1/k")),
-      ("boot/v2/k", contents_of("v2/k")),
-      ("boot/v2/board/r", contents_of("v2/board/r")),
-    ],
-    scene,
-  )
-}
-
-fn expect_served(release: Str) {
-  device = "device-{checkpoint().at}"
-  udp_connect_to(device, 8090)
-  reply = write_bytes(device, concat([[0, 1], "k\0octet\0"]), 2s).bytes()
-  expect reply == concat([[0, 3, 0, 1], contents_of("{release}/k")[..512]])
-}
+fn expect_served(release: Str) { expect begin("a", "k", 2s).answer == block(release, 1) }
 
 fn expect_promoted(release: Str) {
   expect run_command("promote {release} --root boot")
@@ -70,12 +48,12 @@ test "a release is refused until the writer of its file has closed it" {
       () => main_host().run_function(() => {
         io.make_folders("boot/v4/board")
         file = io.open_to_write("boot/v4/board/k")
-        file.add(contents_of("v4/board/k")[..2048])
-        _ = tasks.sleep(1m)
-        file.add(contents_of("v4/board/k")[2048..])
+        file.add(contents("v4", "board/k")[..2048])
+        pause(1m)
+        file.add(contents("v4", "board/k")[2048..])
       }),
       () => {
-        _ = tasks.sleep(30s)
+        pause(30s)
         expect_refused("v4", `"board/k" is open for writing`)
       },
     )
@@ -85,10 +63,9 @@ test "a release is refused until the writer of its file has closed it" {
 }
 
 test "a folder that can't be read only keeps a release from being promoted if it has a list" {
-  with_server(() => {
+  with_list(() => {
     write_file("boot/v2/lost+found/x", "")
     main_host().run_function(() => file_details.chmod("boot/v2/lost+found", 0))
-    write_file("boot/v2/SHA256SUMS", whole_list())
     expect_refused("v2", `"boot/v2/lost+found": access is denied`)
     remove_file("boot/v2/SHA256SUMS")
     expect_promoted("v2")
@@ -101,17 +78,28 @@ fn line_for(contents: [u8], name: Str, mode: Str = " ") -> Text {
 
 // What `sha256sum` writes for v2.
 fn whole_list(prefix: Str = "./", mode: Str = " ") -> Text {
-  ["k", "board/r"].map(name => line_for(contents_of("v2/{name}"), "{prefix}{name}", mode)).join("")
+  ["k", "d", "r", "board/r"]
+    .map(name => line_for(contents("v2", name), "{prefix}{name}", mode))
+    .join("")
+}
+
+// Starts a server whose v2 also has a file in a folder, and a list that it matches.
+fn with_list(scene: fn()) {
+  with_server(() => {
+    write_fresh("v2", "board/r")
+    write_file("boot/v2/SHA256SUMS", whole_list())
+    scene()
+  })
 }
 
 test "a whole release is promoted, with any form of list or with none" {
-  with_server(() => {
+  with_list(() => {
     match each(0..4) {
       // The shell makes the list before `find` runs, so it has a line for itself.
       1 => write_file("boot/v2/SHA256SUMS", line_for("", "./SHA256SUMS") + whole_list())
       2 => write_file("boot/v2/SHA256SUMS", whole_list(prefix: "", mode: "*"))
       3 => write_file("boot/v2/SHA256SUMS", whole_list().trim_end())
-      else => {}
+      else => remove_file("boot/v2/SHA256SUMS")
     }
 
     expect_promoted("v2")
@@ -120,32 +108,28 @@ test "a whole release is promoted, with any form of list or with none" {
 }
 
 test "a release whose copy died partway is refused" {
-  with_server(() => {
-    write_file("boot/v2/SHA256SUMS", whole_list())
-    write_file("boot/v2/k", contents_of("v2/k")[..2048])
+  with_list(() => {
+    write_file("boot/v2/k", contents("v2", "k")[..2048])
     expect_refused("v2", `"k" doesn't match its checksum in SHA256SUMS`)
   })
 }
 
 test "a release with a changed byte is refused" {
-  with_server(() => {
-    write_file("boot/v2/SHA256SUMS", whole_list())
-    write_file("boot/v2/board/r", contents_of("v2/board/r")[..4999] + "x")
+  with_list(() => {
+    write_file("boot/v2/board/r", contents("v2", "board/r")[..4999] + "x")
     expect_refused("v2", `"board/r" doesn't match its checksum in SHA256SUMS`)
   })
 }
 
 test "a release that lacks a listed file is refused" {
-  with_server(() => {
-    write_file("boot/v2/SHA256SUMS", whole_list())
+  with_list(() => {
     remove_file("boot/v2/board/r")
     expect_refused("v2", `"board/r" is in SHA256SUMS, but isn't a regular file of the release`)
   })
 }
 
 test "a listed file can't be reached by a link, even to a true copy" {
-  with_server(() => {
-    write_file("boot/v2/SHA256SUMS", whole_list())
+  with_list(() => {
     (moved, listed) = each(("k", `"k"`), ("board", `"board/r"`))
     main_host().run_function(() => {
       io.rename("boot/v2/{moved}", "boot/outside")
@@ -157,29 +141,29 @@ test "a listed file can't be reached by a link, even to a true copy" {
 }
 
 test "a release with a file that its list leaves out is refused" {
-  with_server(() => {
-    write_file("boot/v2/SHA256SUMS", whole_list())
+  with_list(() => {
     write_file("boot/v2/extra", "")
     expect_refused("v2", `"extra" isn't in SHA256SUMS`)
   })
 }
 
 test "a list that is empty, is cut short or leads out of the release is refused" {
-  with_server(() => {
+  with_list(() => {
     write_file("boot/v2/SHA256SUMS", "")
     expect_refused("v2", `"board/r" isn't in SHA256SUMS`)
 
     write_file("boot/v2/SHA256SUMS", whole_list()[..100])
     expect_refused("v2", "line 2 of SHA256SUMS isn't a checksum and a name inside the release")
 
-    write_file("boot/v2/SHA256SUMS", whole_list() + line_for(contents_of("v1/k"), "../v1/k"))
-    expect_refused("v2", "line 3 of SHA256SUMS isn't a checksum and a name inside the release")
+    write_file("boot/v2/SHA256SUMS", whole_list() + line_for(contents("v1", "k"), "../v1/k"))
+    expect_refused("v2", "line 5 of SHA256SUMS isn't a checksum and a name inside the release")
   })
 }
 
 test "a list that can't be read, or isn't a regular file, is refused" {
-  with_server(() => {
+  with_list(() => {
     list: Path = "boot/v2/SHA256SUMS"
+    remove_file("boot/v2/SHA256SUMS")
     write_file("boot/true-list", whole_list())
     kind = each(0..5)
     main_host().run_function(() => match kind {
@@ -200,17 +184,16 @@ test "a list that can't be read, or isn't a regular file, is refused" {
 }
 
 test "a file that changes after its checksum was taken keeps its release from being promoted" {
-  with_server(() => {
-    write_file("boot/v2/SHA256SUMS", whole_list())
+  with_list(() => {
     set_disk_fault(:slow(1s))
     change = each(0..3)
     _ = tasks.all(
       () => expect_refused("v2", `"k" changed while the release was being checked`),
       () => {
-        _ = tasks.sleep(500ms)
+        pause(500ms)
         match change {
           0 => write_file("boot/v2/k", "x")
-          1 => write_file("boot/v2/k", contents_of("v1/k"))
+          1 => write_file("boot/v2/k", contents("v1", "k"))
           else => remove_file("boot/v2/k")
         }
       },
@@ -232,10 +215,10 @@ type Copy = List<(Place, Pause)> where it.size <= 6
 // Like `cp -r`, but with no moment between two files at which it seems to have finished.
 fn copy_slowly(files: Copy) {
   var open_file: io.File? = none
-  for (place, pause) in files {
+  for (place, ms) in files {
     open_file = io.Folder.open_to_edit("boot/v3").open_to_write(place.path)
-    _ = tasks.sleep(1ms * pause)
-    open_file?.add(contents_of(place.path))
+    pause(1ms * ms)
+    open_file?.add(contents("v3", place.path))
   }
 }
 
@@ -249,12 +232,12 @@ test "a release is promoted just when it has a file and its copy has ended" (
   files: Copy,
   delay: Pause,
 ) {
-  scenarios.run(main.main, autostart: false, files: [("boot/current", "v1\n")], () => {
+  without_server(() => {
     main_host().run_function(() => io.make_folders("boot/v3/board/rev b"))
     _ = tasks.all(
       () => main_host().run_function(() => copy_slowly(files)),
       () => {
-        _ = tasks.sleep(1ms * delay)
+        pause(1ms * delay)
         if run_command("promote v3 --root boot").exit_code == 0 {
           expect not files.is_empty() and is_copied(files)
         } else {
@@ -337,7 +320,7 @@ fn Model.apply(edit self, change: Change) {
 test "a release with a list is promoted just when it matches, whatever happens to either" (
   changes: Changes,
 ) {
-  scenarios.run(main.main, autostart: false, () => {
+  without_server(() => {
     var model = Model {}
     main_host().run_function(() => {
       io.make_folders("boot/v3/board/rev b")

@@ -1,6 +1,6 @@
 // These tests run the status command against a scripted server.
-import server/scenarios { CommandResult, checkpoint, main_host, run_command }
-import ./main
+import server/scenarios { CommandResult, main_host, run_command }
+import ./kit/site { without_server }
 
 with scenarios
 
@@ -26,14 +26,14 @@ fn failure(reason: Str) -> CommandResult {
 }
 
 test "nothing is printed of an answer that's cut off, wherever that is" {
-  scenarios.run(main.main, autostart: false, () => {
+  without_server(() => {
     part = whole_answer.first_bytes(each(0..whole_answer.size))
     expect status_from(part) == failure("the answer was cut off")
   })
 }
 
 test "the whole answer has to come within 5 seconds" {
-  scenarios.run(main.main, autostart: false, () => {
+  without_server(() => {
     expect status_from(whole_answer, pace: 4800ms / whole_answer.size)
       == CommandResult { stdout: "10.0.0.2 end\n10.0.0.3 v1\n" }
     expect status_from(whole_answer, pace: 5200ms / whole_answer.size)
@@ -42,7 +42,7 @@ test "the whole answer has to come within 5 seconds" {
 }
 
 test "another service's answer isn't taken for a list" {
-  scenarios.run(main.main, autostart: false, () => {
+  without_server(() => {
     expect status_from(each("end\n", "\nend\n", "220 a mail server is ready\nend\n"))
       == failure("that isn't a boot server's status port")
   })

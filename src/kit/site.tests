@@ -12,16 +12,23 @@ pub fn contents(release: Str, name: Str) -> Text {
   List.filled_by(10, i => "{release} {name} {i + 1}".pad_end(512)).join("").first_bytes(5000)
 }
 
-// Starts a server on which v1 is current and v2 is staged. Each has its own `k`, `d` and `r`.
-// Devices "a" and "b" are at 10.0.0.2 and 10.0.0.3.
-pub fn with_server(options: Str = "", scene: fn()) {
+// v1 is current and v2 is staged. Each has its own `k`, `d` and `r`. Devices "a" and "b" are at
+// 10.0.0.2 and 10.0.0.3.
+fn with_site(autostart: Bool, options: Str, scene: fn()) {
+  var files: List<(Text, Text)> = [("boot/current", "v1\n")]
+  for release in ["v1", "v2"] {
+    for name in ["k", "d", "r"] {
+      files.push(("boot/{release}/{name}", contents(release, name)))
+    }
+  }
+
   arguments = "{serve_command} {options}"
   scenarios.run(
     main.main,
+    autostart: autostart,
     settings: arguments.words().list(),
-    files: [("boot/current", "v1\n")],
+    files: files.map(((path, text)) => (path[..], text.bytes)),
     () => {
-      for release in ["v1", "v2"] { stage(release) }
       expect host("a").address() == "10.0.0.2" and host("b").address() == "10.0.0.3"
       let_files_age()
       scene()
@@ -29,9 +36,9 @@ pub fn with_server(options: Str = "", scene: fn()) {
   )
 }
 
-pub fn stage(release: Str) {
-  for name in ["k", "d", "r"] { write_fresh(release, name) }
-}
+pub fn with_server(options: Str = "", scene: fn()) { with_site(true, options, scene) }
+
+pub fn without_server(scene: fn()) { with_site(false, "", scene) }
 
 // Writes a file of a release. Since its time is now, a request for it waits for 20 ms.
 pub fn write_fresh(release: Str, name: Str) {
