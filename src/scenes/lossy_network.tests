@@ -6,9 +6,9 @@ import net
 import sim
 import system { FakeDisk, FakeLog }
 import tasks
-import ./boots { Boots }
-import ./kit/wire { Datagram, ack, receive_burst, receive_within, window_request }
-import ./server
+import ../boots { Boots }
+import ../kit/wire { Datagram, ack, receive_burst, receive_within, window_request }
+import ../server
 
 with Boots = boots.Devices.new(none)
 with fake_net
