@@ -7,6 +7,9 @@ import ../main
 
 pub const serve_command = "serve --root boot --host 0.0.0.0 --port 8090"
 
+pub const short_gap = "--boot-gap 3 --status-port 7000"
+pub const long_gap = "--boot-gap 30 --status-port 7000"
+
 // A file has nine full blocks and a short one. Each tells its release, its file and its number.
 pub fn contents(release: Str, name: Str) -> Text {
   List.filled_by(10, i => "{release} {name} {i + 1}".pad_end(512)).join("").first_bytes(5000)
@@ -57,7 +60,7 @@ pub fn remove(release: Str) {
   main_host().run_function(() => io.remove_tree("boot/{release}"))
 }
 
-// Asks a server that has `--status-port 7000`.
+// Asks a server that was started with `short_gap` or `long_gap`.
 pub fn status() -> Text {
   outcome = run_command("status --port 7000")
   expect outcome.exit_code == 0 and outcome.stderr == ""

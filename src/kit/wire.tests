@@ -9,6 +9,11 @@ pub fn window_request(name: Str, size: Int) -> List<u8> {
   concat([read_request(name), "windowsize\0{size}\0"])
 }
 
+// For a test that tries both kinds of request.
+pub fn request_with(has_window: Bool, name: Str) -> List<u8> {
+  if has_window { window_request(name, 4) } else { read_request(name) }
+}
+
 pub fn option_ack(size: Int) -> List<u8> { concat([[0, 6], "windowsize\0{size}\0"]) }
 
 pub fn ack(block: Int) -> List<u8> { concat([[0, 4], u16.wrap(block).be_bytes()]) }

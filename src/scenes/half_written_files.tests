@@ -6,7 +6,7 @@ import tasks
 import server/scenarios { main_host, write_file }
 import ../kit/client { begin, begin_with, block, new_client }
 import ../kit/site { contents, interrupt_each_step, pause, promote, with_server, write_fresh }
-import ../kit/wire { error_code, read_request, window_request }
+import ../kit/wire { error_code, read_request, request_with }
 
 with scenarios
 
@@ -28,8 +28,7 @@ test "a file isn't served until its writer has finished, wherever and however lo
       }),
       () => {
         pause(30s)
-        request = if offers_window { window_request("k", 4) } else { read_request("k") }
-        expect error_code(begin_with("a", request).answer) == 0
+        expect error_code(begin_with("a", request_with(offers_window, "k")).answer) == 0
       },
     )
 

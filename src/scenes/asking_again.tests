@@ -1,13 +1,13 @@
-// These tests run the real main against a device that asks again from a port that it has used.
-import file_details
+// A port that asks again is sent one file at a time, and nothing of a transfer that it has
+// abandoned.
 import io
 import net
 import sim
 import tasks
 import server/scenarios { main_host, write_file }
-import ./kit/client { Client, begin, eventually, new_client }
-import ./kit/site { contents, let_files_age, pause, promote, with_server, write_fresh }
-import ./kit/wire { Datagram, ack, read_request, window_request }
+import ../kit/client { Client, begin, block, new_client, one_timeout }
+import ../kit/site { contents, let_files_age, pause, promote, with_server, write_fresh }
+import ../kit/wire { Datagram, ack, read_request, window_request }
 
 with scenarios
 
@@ -16,6 +16,96 @@ with scenarios
 fn add_cfg() {
   for release in ["v1", "v2"] { write_file("boot/{release}/cfg", "{release} cfg") }
   let_files_age()
+}
+
+test "a repeated request doesn't start a second transfer, of another release" {
+  with_server(() => {
+    var client = begin("a", "k")
+    promote("v2")
+    expect client.ask(read_request("k")).is_empty()
+    expect client.burst(one_timeout) == [block("v1", 1)]
+    client.expect_rest("v1", 1)
+  })
+}
+
+test "a device that starts over is served at once" {
+  with_server(() => {
+    var client = begin("a", "k")
+    abandoned = client.transfer
+    expect client.acknowledge(1) == block("v1", 2)
+    expect client.ask(read_request("k")) == block("v1", 1) and client.transfer != abandoned
+  })
+}
+
+test "a device that starts over after a promotion isn't sent both releases at once" {
+  with_server(() => {
+    var client = begin("a", "k")
+    expect client.acknowledge(1) == block("v1", 2)
+    promote("v2")
+    expect client.ask(read_request("k")).is_empty()
+    for _ in 0..10 { expect client.receive(one_timeout) == block("v2", 1) }
+    expect client.receive(20s).is_empty()
+  })
+}
+
+test "a device that starts over doesn't wait behind another that did so first" {
+  with_server(() => {
+    var clients = List<Client>()
+    for i in 0..2 {
+      clients.push(begin("a", "k"))
+      expect clients[i].acknowledge(1) == block("v1", 2)
+      pause(200ms)
+    }
+
+    // The first one's old transfer is the first to end, whichever of them has waited longer.
+    promote("v2")
+    if each(true, false) { clients.reverse() }
+    tasks.each(edit clients, (i, client) => {
+      pause(50ms * i)
+      expect client.ask(read_request("k"), limit: 1500ms) == block("v2", 1)
+      for _ in 1..10 { expect client.receive(1100ms) == block("v2", 1) }
+      expect client.receive(20s).is_empty()
+    })
+  })
+}
+
+test "a request that the network repeats after a promotion leaves the running transfer alone" {
+  with_server(() => {
+    var client = begin("a", "k")
+    expect client.acknowledge(1) == block("v1", 2)
+    promote("v2")
+    expect client.ask(read_request("k")).is_empty()
+    for number in 2..10 { expect client.acknowledge(number) == block("v1", number + 1) }
+  })
+}
+
+test "a device whose last acknowledgment is lost doesn't get that file in place of its next" {
+  with_server(() => {
+    var client = new_client("a")
+    write_file("boot/v1/menu", "x")
+    expect client.ask(read_request("menu")) == [0, 3, 0, 1, 'x']
+    expect client.ask(read_request("k")).is_empty()
+    for _ in 0..10 { expect client.receive(one_timeout) == block("v1", 1) }
+    expect client.receive(20s).is_empty()
+  })
+}
+
+test "a device that has finished one file is sent its next at once" {
+  with_server(() => {
+    write_file("boot/v1/menu", "x")
+    var client = begin("a", "menu")
+    expect client.acknowledge(1).is_empty()
+    expect client.ask(read_request("k")) == block("v1", 1)
+  })
+}
+
+test "a device that was dropped can ask again" {
+  with_server(() => {
+    var client = begin("a", "k")
+    for _ in 1..10 { expect client.receive(one_timeout) == block("v1", 1) }
+    expect client.receive(2s).is_empty()
+    expect client.ask(read_request("k")) == block("v1", 1)
+  })
 }
 
 test "a port isn't sent its previous file again while its next is being opened" {
@@ -69,26 +159,6 @@ test "a device whose request the network repeats goes on with its transfer, even
     }
 
     expect received == contents("v1", "k").bytes
-  })
-}
-
-fn request_with(has_window: Bool, name: Str) -> List<u8> {
-  if has_window { window_request(name, 4) } else { read_request(name) }
-}
-
-test "a device that restarts on the same ports boots from one release" {
-  with_server("--boot-gap 30", () => {
-    has_window = each(false, true)
-    var first = new_client("a"), second = new_client("a"), third = new_client("a")
-    expect first.fetch(request_with(has_window, "k")) == "v1 k"
-    expect not second.ask(request_with(has_window, "d")).is_empty()
-    promote("v2")
-    _ = second.listen(each(1ms, 5s))
-
-    expect first.fetch(request_with(has_window, "k")) == "v2 k"
-    pause(each(0s, 1500ms))
-    expect second.fetch(request_with(has_window, "d")) == "v2 d"
-    expect third.fetch(request_with(has_window, "r")) == "v2 r"
   })
 }
 
@@ -201,75 +271,5 @@ test "a port is only sent blocks for its latest request, and that one is answere
 
     expect device.senders.size > device.left.size
     device.listen(20s)
-  })
-}
-
-type Release = v1 | v2
-type PortNumber = Int where 0 <= it <= 2
-type FileCount = Int where 1 <= it <= 3
-
-// A promotion, and then one start of a device. It fetches some of its files, and crashes as the
-// next one begins to arrive.
-type Start {
-  release: Release,
-  downtime: Tenths,
-  ports: [PortNumber; 3],
-  files_fetched: FileCount,
-  acknowledges_next: Bool,
-}
-
-// Asks, but discards what the port has been sent so far, and a block that's on its way.
-fn ask_afresh(edit client: Client, request: [u8], edit senders: Set<net.Peer?>) {
-  _ = client.listen(1ms)
-  asked_at = Clock.monotonic()
-  expect not client.ask(request, eventually).is_empty()
-  while senders.has(client.transfer) and Clock.monotonic() < asked_at + 1ms {
-    expect not client.take_answer(eventually).is_empty()
-  }
-
-  senders.add(client.transfer)
-}
-
-// What a release has under a name that the device asks for.
-type Stock = file | nothing | folder | dangling_link
-
-fn restock(path: Path, stock: Stock) {
-  main_host().run_function(() => {
-    if stock is not :file { io.remove(path) }
-    if stock is :folder { io.make_folders(path) }
-    if stock is :dangling_link { file_details.make_symlink("none", path) }
-  })
-}
-
-test "each start of a device gets all its answers from the release that is current then" (
-  stocks: [[Stock; 3]; 2],
-  starts: List<Start>,
-  has_window: Bool,
-) {
-  sim.set_max_delay(0ms)
-  with_server("--boot-gap 30", () => {
-    names = ["k", "d", "r"]
-    for release in Release.all {
-      for i, name in names {
-        restock("boot/{release.name}/{name}", stocks[Int(release)][i])
-      }
-    }
-
-    var clients = List.filled_by(3, _ => new_client("a")), senders = Set<net.Peer?>()
-    for start in starts.first_items(6) {
-      write_file("boot/current", start.release.name)
-      pause(100ms * start.downtime)
-      for i, name in names.first_items(start.files_fetched + 1) {
-        edit client = clients[start.ports[i]]
-        ask_afresh(edit client, request_with(has_window, name), edit senders)
-        if stocks[Int(start.release)][i] is not :file {
-          expect client.finish() == "error 1"
-        } else if i < start.files_fetched {
-          expect client.finish() == "{start.release.name} {name}"
-        } else if start.acknowledges_next {
-          client.send(ack(if has_window { 0 } else { 1 }))
-        }
-      }
-    }
   })
 }

@@ -5,9 +5,9 @@ import io
 import net
 import system { FakeDisk, FakeLog }
 import tasks
-import ./boots { Boots }
-import ./kit/wire { Datagram, ack, read_request, receive_within, window_request }
-import ./server
+import ../boots { Boots }
+import ../kit/wire { Datagram, ack, receive_within, request_with }
+import ../server
 
 with fake_net
 with Fs, Disk, FileInfo, FileControl = FakeDisk.new(), Log = FakeLog {}
@@ -77,8 +77,7 @@ fn Device.listen(edit self, limit: Duration) {
 }
 
 fn Device.ask(edit self, part: Part, offers_window: Bool) {
-  request = if offers_window { window_request(part.name, 4) } else { read_request(part.name) }
-  _ = Udp.send(@socket, "127.0.0.1", 69, request)
+  _ = Udp.send(@socket, "127.0.0.1", 69, request_with(offers_window, part.name))
   @listen(reply_time)
 }
 

@@ -7,8 +7,8 @@ import tasks
 import server/scenarios {
   CommandResult, main_host, read_file, remove_file, run_command, set_disk_fault, write_file,
 }
-import ./kit/client { begin, block }
-import ./kit/site { contents, pause, with_server, without_server, write_fresh }
+import ../kit/client { begin, block }
+import ../kit/site { contents, pause, with_server, without_server, write_fresh }
 
 with scenarios
 

@@ -4,11 +4,11 @@ import io
 import system
 import tasks
 import server/scenarios { main_host, write_file }
-import ./kit/client { Client, begin, begin_with, eventually, fetch }
-import ./kit/site {
+import ../kit/client { Client, begin, begin_with, eventually, fetch }
+import ../kit/site {
   contents, interrupt_each_step, let_files_age, pause, promote, remove, with_server, write_fresh,
 }
-import ./kit/wire { ack, window_request }
+import ../kit/wire { ack, window_request }
 
 with scenarios
 
