@@ -3,7 +3,9 @@ import io
 import tasks
 import server/scenarios { main_host, write_file }
 import ../kit/client { begin, begin_with, fetch, new_client }
-import ../kit/site { contents, pause, promote, remove, short_gap, status, with_server, write_fresh }
+import ../kit/site {
+  contents, long_gap, pause, promote, remove, short_gap, status, with_server, write_fresh,
+}
 import ../kit/wire { read_request }
 
 with scenarios
@@ -100,6 +102,16 @@ test "a boot whose release was removed gets error 0, even once a new folder has 
     expect fetch("b", "d") == "restaged d"
     expect fetch("a", "d") == "error 0" and fetch("a", "new") == "error 0"
     expect fetch("a", "k") == "restaged k" and fetch("a", "d") == "restaged d"
+  })
+}
+
+test "a boot whose release was renamed gets error 0, and stays listed until the device restarts" {
+  with_server(long_gap, () => {
+    expect fetch("a", "k") == "v1 k"
+    promote("v2")
+    main_host().run_function(() => io.rename("boot/v1", "boot/old"))
+    expect fetch("a", "d") == "error 0" and status() == "10.0.0.2 v1\n"
+    expect fetch("a", "k") == "v2 k" and fetch("a", "d") == "v2 d"
   })
 }
 

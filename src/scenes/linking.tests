@@ -63,6 +63,15 @@ test "a link may be a folder on the way" {
   })
 }
 
+test "an absolute link leads back to the top from far down a release" {
+  with_server(() => {
+    deepest = ["a", "b", "c", "e"].map(letter => letter.repeat(200)).join("/")
+    write_file("boot/v1/{deepest}/k", contents("v1", "deepest"))
+    link("v1/{deepest}/l", "/here/boot/v1/k")
+    expect fetch("a", "{deepest}/l") == "v1 k" and fetch("a", "{deepest}/k") == "v1 deepest"
+  })
+}
+
 test "a chain of 8 links is served, but not a longer one, a loop or a link to nothing" {
   with_links(() => {
     link("v1/l1", "k-5.1")

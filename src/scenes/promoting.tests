@@ -5,8 +5,8 @@ import server/scenarios {
   CommandResult, check_all_or_nothing, main_host, power_loss, read_file, run_command, start,
   write_file,
 }
-import ../kit/client { begin, block }
-import ../kit/site { promote, with_server, without_server, write_fresh }
+import ../kit/client { begin, block, fetch }
+import ../kit/site { contents, long_gap, promote, status, with_server, without_server, write_fresh }
 
 with scenarios
 
@@ -43,6 +43,17 @@ test "only a folder that is directly in the root can be promoted" {
 
       expect read_file("boot/current") == "v1\n"
     }
+  })
+}
+
+test "a release's name may have a space, which status doesn't quote, but no line break" {
+  with_server(long_gap, () => {
+    write_file("boot/v\n4/k", contents("broken", "k"))
+    write_file("boot/v 3/k", contents("spaced", "k"))
+    refusal = run_command("promote 'v\n4' --root boot")
+    expect refusal.exit_code == 1 and refusal.stdout == "" and fetch("a", "k") == "v1 k"
+    promote("'v 3'")
+    expect fetch("a", "k") == "spaced k" and status() == "10.0.0.2 v 3\n"
   })
 }
 

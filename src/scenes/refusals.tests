@@ -67,3 +67,13 @@ test "a packet that isn't a request gets no reply" {
     expect client.ask([0]).is_empty()
   })
 }
+
+test "a request may be padded to 1,500 bytes, but a longer one gets no reply" {
+  with_server(() => {
+    var request = read_request("k"), first = new_client("a"), second = new_client("a")
+    request.grow_to(1500, 0)
+    expect first.ask(request) == block("v1", 1)
+    request.push(0)
+    expect second.ask(request, limit: 20s).is_empty()
+  })
+}

@@ -4,7 +4,7 @@ import io
 import net
 import sim
 import tasks
-import server/scenarios { main_host, write_file }
+import server/scenarios { main_host, remove_file, write_file }
 import ../kit/client { Client, begin, eventually, fetch, new_client }
 import ../kit/site { long_gap, pause, promote, short_gap, status, with_server, write_fresh }
 import ../kit/wire { ack, read_request, request_with }
@@ -42,6 +42,17 @@ test "a restart that gets error 0 ends the boot, and begins none" {
     _writer = main_host().run_function(() => io.open_to_write("boot/v2/k"))
     expect fetch("a", "k") == "error 0" and status() == ""
     expect fetch("a", "d") == "v2 d"
+  })
+}
+
+test "a restart that gets error 2 ends the boot, and begins none" {
+  with_server(long_gap, () => {
+    remove_file("boot/v2/k")
+    main_host().run_function(() => file_details.make_symlink("../v1/k", "boot/v2/k"))
+    expect fetch("a", "k") == "v1 k"
+    promote("v2")
+    expect fetch("a", "k") == "error 2" and status() == ""
+    expect fetch("a", "d") == "v2 d" and status() == "10.0.0.2 v2\n"
   })
 }
 

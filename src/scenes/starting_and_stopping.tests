@@ -1,7 +1,7 @@
 // The options that the server refuses to start with, and how it stops.
-import server/scenarios { checkpoint, run_command, send_sigterm, start }
-import ../kit/client { begin, fetch }
-import ../kit/site { promote, serve_command, short_gap, with_server }
+import server/scenarios { checkpoint, run_command, send_sigterm, start, start_command }
+import ../kit/client { begin, block, fetch }
+import ../kit/site { pause, promote, serve_command, short_gap, with_server, without_server }
 
 with scenarios
 
@@ -22,12 +22,31 @@ test "a status port needs a gap, and has to be free" {
   })
 }
 
+test "the root has to be a folder" {
+  without_server(() => {
+    root = each("nowhere", "boot/current")
+    outcome = run_command("serve --root {root} --host 0.0.0.0 --port 8090")
+    expect outcome.exit_code == 1 and outcome.stdout == "" and outcome.stderr.contains(root)
+  })
+}
+
 test "the server stops cleanly, without waiting for a transfer" {
   with_server(() => {
     _client = begin("a", "k")
     since = checkpoint()
     send_sigterm()
     expect since.exit_codes() == [0] and checkpoint().at - since.at < 500
+  })
+}
+
+test "SIGINT stops the server too, in the middle of a transfer" {
+  without_server(() => {
+    server = start_command(serve_command)
+    pause(100ms)
+    client = begin("a", "k")
+    expect client.answer == block("v1", 1)
+    server.signal(:int)
+    expect server.wait_for_exit(1s) == 0
   })
 }
 
