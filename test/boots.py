@@ -5,7 +5,6 @@ import contextlib
 import itertools
 import os
 import pathlib
-import resource
 import shutil
 import socket
 import subprocess
@@ -18,7 +17,7 @@ A, B = "127.0.0.9", "127.0.0.2"
 
 
 def addresses(count):
-    return [f"127.1.{n // 250}.{n % 250 + 1}" for n in range(count)]
+    return [devices.nth_address(number) for number in range(count)]
 
 
 def contents(label):
@@ -26,10 +25,8 @@ def contents(label):
 
 
 def stage(folder, release):
-    os.makedirs(f"boot/{folder}")
     for name in "kdr":
-        with open(f"boot/{folder}/{name}", "wb") as file:
-            file.write(contents(f"{release} {name}"))
+        devices.stage(folder, contents(f"{release} {name}"), name)
 
 
 @contextlib.contextmanager
@@ -40,11 +37,7 @@ def fresh_server(*arguments, descriptors=None, gap=600):
     stage("v2", "v2")
     devices.promote("v1")
 
-    def set_limit():
-        if descriptors:
-            resource.setrlimit(resource.RLIMIT_NOFILE, (descriptors, descriptors))
-
-    with devices.running_server("--boot-gap", str(gap), "--status-port", "0", *arguments, preexec_fn=set_limit) as server:
+    with devices.running_server("--boot-gap", str(gap), "--status-port", "0", *arguments, descriptors=descriptors) as server:
         yield int(server.stdout.readline().split()[-1])
 
 
@@ -52,12 +45,8 @@ def status(port):
     return subprocess.check_output([devices.PROGRAM, "status", "--port", str(port)], text=True).splitlines()
 
 
-def ask(address, name):
-    link = socket.socket(socket.AF_INET, socket.SOCK_DGRAM)
-    link.settimeout(5)
-    link.bind((address, 0))
-    link.sendto(b"\0\1%s\0octet\0" % name.encode(), devices.SERVER)
-    return link
+def begin(address, name):
+    return devices.send_request(devices.new_port(address), name)
 
 
 def finish(link):
@@ -66,18 +55,18 @@ def finish(link):
         received = b""
         while len(received) < 5000:
             packet, transfer = link.recvfrom(1024)
-            if packet[1] == 5:
-                return f"error {packet[3]}"
+            if (code := devices.error_code(packet)) is not None:
+                return f"error {code}"
             if packet[3] == len(received) // 512 + 1:
                 received += packet[4:]
-                link.sendto(b"\0\4" + packet[2:4], transfer)
+                link.sendto(devices.ack(packet[3]), transfer)
     label = received[:512].decode().strip()
     assert received == contents(label), "a device got a mix of two images"
     return label
 
 
 def fetch(address, name):
-    return finish(ask(address, name))
+    return finish(begin(address, name))
 
 
 @contextlib.contextmanager
@@ -101,7 +90,7 @@ def check_reused_name(has_transfer):
     # With no transfer to keep it in use, ext4 gives the old folder's inode to the new one.
     assert fetch(A, "k") == "v1 k"
     if has_transfer:
-        running = ask(A, "r")
+        running = begin(A, "r")
         running.recv(1024, socket.MSG_PEEK)
     devices.promote("v2")
     shutil.rmtree("boot/v1")
@@ -115,7 +104,7 @@ def check_reused_name(has_transfer):
 
 def check_simultaneous_requests():
     def boot(address):
-        files = [finish(link) for link in [ask(address, name) for name in "kdr"]]
+        files = [finish(link) for link in [begin(address, name) for name in "kdr"]]
         assert files in (["v1 k", "v1 d", "v1 r"], ["v2 k", "v2 d", "v2 r"]), files
         return files[0]
 
@@ -148,7 +137,7 @@ def check_many_releases():
 def check_status_callers(port):
     def call():
         with socket.create_connection(("127.0.0.1", port), 30) as caller, contextlib.suppress(ConnectionError):
-            caller.sendall(b"\0\1k\0octet\0")
+            caller.sendall(devices.request("k"))
             caller.recv(1)
 
     assert fetch(A, "k") == "v1 k"
@@ -179,7 +168,7 @@ def start_recipe(port):
 def check_recipe(port, promotions):
     """Whatever is promoted during the wait, the current release stays whole, and v1 goes unless it's that one."""
     # A running transfer keeps the boot going, however long the promotions take.
-    download = ask(A, "k")
+    download = begin(A, "k")
     download.recv(1024, socket.MSG_PEEK)
     recipe = start_recipe(port)
     try:

@@ -1,6 +1,9 @@
-"""A TFTP client and a way to start the built server, for the scripts beside this file."""
+"""The devices and the operator of a site with the built server, for the scripts beside this file."""
 import contextlib
+import ipaddress
 import os
+import pathlib
+import resource
 import socket
 import struct
 import subprocess
@@ -9,21 +12,29 @@ PROGRAM = os.environ["PROGRAM"]
 SERVER = ("127.0.0.1", int(os.environ["PORT"]))
 
 
-def stage(release, contents):
-    os.makedirs(f"boot/{release}")
-    with open(f"boot/{release}/fw", "wb") as file:
-        file.write(contents)
+def stage(release, contents, name="fw"):
+    os.makedirs(f"boot/{release}", exist_ok=True)
+    pathlib.Path("boot", release, name).write_bytes(contents)
+
+
+def try_to_promote(release):
+    return subprocess.run([PROGRAM, "promote", release, "--root", "boot"], capture_output=True)
 
 
 def promote(release):
-    subprocess.run([PROGRAM, "promote", release, "--root", "boot"], check=True, stdout=subprocess.DEVNULL)
+    done = try_to_promote(release)
+    assert done.returncode == 0, done
 
 
 @contextlib.contextmanager
-def running_server(*arguments, **options):
-    command = [PROGRAM, "serve", "--root", "boot", "--host", SERVER[0], "--port", str(SERVER[1])]
+def running_server(*arguments, descriptors=None):
+    def limit_descriptors():
+        resource.setrlimit(resource.RLIMIT_NOFILE, (descriptors, descriptors))
+
+    command = [PROGRAM, "serve", "--root", "boot", "--host", SERVER[0], "--port", str(SERVER[1]), *arguments]
     with open("server.log", "wb") as log:
-        server = subprocess.Popen([*command, *arguments], stdout=subprocess.PIPE, stderr=log, **options)
+        setup = limit_descriptors if descriptors else None
+        server = subprocess.Popen(command, stdout=subprocess.PIPE, stderr=log, preexec_fn=setup)
     try:
         assert server.stdout.readline().startswith(b"listening"), "the server didn't start"
         yield server
@@ -33,18 +44,46 @@ def running_server(*arguments, **options):
         server.kill()
 
 
-def request(window):
-    return b"\0\1fw\0octet\0windowsize\0%d\0" % window
+def request(name="fw", window=None):
+    options = b"windowsize\0%d\0" % window if window else b""
+    return b"\0\1%s\0octet\0%s" % (name.encode(), options)
+
+
+def ack(block):
+    return struct.pack("!HH", 4, block % 65536)
+
+
+def error_code(packet):
+    return int.from_bytes(packet[2:4], "big") if packet.startswith(b"\0\5") else None
+
+
+def nth_address(number):
+    return str(ipaddress.IPv4Address("127.1.0.1") + number)
+
+
+def new_port(address="", timeout=5):
+    link = socket.socket(socket.AF_INET, socket.SOCK_DGRAM)
+    link.settimeout(timeout)
+    link.bind((address, 0))
+    return link
+
+
+def send_request(link, name="fw", window=None):
+    link.sendto(request(name, window), SERVER)
+    return link
+
+
+def ask(link, name="fw", window=None):
+    """Returns the answer, and who sent it."""
+    return send_request(link, name, window).recvfrom(1024)
 
 
 def download(window, is_lost=lambda: False):
     """Returns the firmware. `is_lost` is asked about each packet that follows the request."""
-    with socket.socket(socket.AF_INET, socket.SOCK_DGRAM) as link:
-        link.settimeout(2)
+    with new_port(timeout=2) as link:
         for _ in range(10):
-            link.sendto(request(window), SERVER)
             with contextlib.suppress(TimeoutError):
-                answer, transfer = link.recvfrom(1024)
+                answer, transfer = ask(link, window=window)
                 break
         else:
             raise TimeoutError("the request was never answered")
@@ -53,7 +92,7 @@ def download(window, is_lost=lambda: False):
         link.settimeout(15)
 
         blocks, unacknowledged = [], 0
-        link.send(b"\0\4\0\0")
+        link.send(ack(0))
         while True:
             packet = link.recv(1024)
             if is_lost():
@@ -68,6 +107,6 @@ def download(window, is_lost=lambda: False):
             if is_last or not is_expected or unacknowledged == window:
                 unacknowledged = 0
                 if not is_lost():
-                    link.send(struct.pack("!HH", 4, len(blocks) % 65536))
+                    link.send(ack(len(blocks)))
             if is_last:
                 return b"".join(blocks)

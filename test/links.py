@@ -1,31 +1,25 @@
 #!/usr/bin/env python3
 """Symbolic links on a real disk, with the longest targets that it takes."""
 import concurrent.futures
-import ipaddress
 import itertools
 import os
 import pathlib
-import resource
-import socket
 import subprocess
 import time
 
 import devices
 
 # The system may give out a port twice running, and the second request could then pass for a repeat.
-ADDRESSES = itertools.count(int(ipaddress.IPv4Address("127.2.0.1")))
+ADDRESSES = map(devices.nth_address, itertools.count())
 
 
 def fetch(name):
     """Returns a file of one block, or else the error's code."""
-    with socket.socket(socket.AF_INET, socket.SOCK_DGRAM) as link:
-        link.settimeout(30)
-        link.bind((str(ipaddress.IPv4Address(next(ADDRESSES))), 0))
-        link.sendto(b"\0\1%s\0octet\0" % name.encode(), devices.SERVER)
-        packet, transfer = link.recvfrom(1024)
-        if packet[1] == 5:
-            return packet[3]
-        link.sendto(b"\0\4\0\1", transfer)
+    with devices.new_port(next(ADDRESSES), timeout=30) as link:
+        packet, transfer = devices.ask(link, name)
+        if (code := devices.error_code(packet)) is not None:
+            return code
+        link.sendto(devices.ack(1), transfer)
         return packet[4:]
 
 
@@ -75,10 +69,7 @@ def check_long_chains():
     make_chain("deepest", [down] * 8)
     os.symlink("loop/" * 818, "boot/v1/loop")
 
-    def set_limit():
-        resource.setrlimit(resource.RLIMIT_NOFILE, (256, 256))
-
-    with devices.running_server(preexec_fn=set_limit), concurrent.futures.ThreadPoolExecutor(3) as pool:
+    with devices.running_server(descriptors=256), concurrent.futures.ThreadPoolExecutor(3) as pool:
         for name, answer in [("flat0", b"one"), ("deep0", b"one"), ("deepest0", b"one"), ("loop", 2)]:
             requests = [pool.submit(fetch, name) for _ in range(3)]
             while not all(request.done() for request in requests):
@@ -97,8 +88,7 @@ def check_list():
 
     with devices.running_server():
         path.write_bytes(lines + subprocess.check_output(["sha256sum", "k"], cwd="boot/v2"))
-        done = subprocess.run([devices.PROGRAM, "promote", "v2", "--root", "boot"], capture_output=True)
-        assert done.returncode == 1 and fetch("k") == b"one"
+        assert devices.try_to_promote("v2").returncode == 1 and fetch("k") == b"one"
         path.write_bytes(lines)
         devices.promote("v2")
         assert fetch("k") == b"two"

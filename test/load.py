@@ -3,9 +3,7 @@
 import contextlib
 import os
 import random
-import resource
 import shutil
-import socket
 import subprocess
 import time
 
@@ -34,16 +32,13 @@ def check_crowd_on_huge_image(server):
     # Taking the checksums of a huge file mustn't hold up a small one, or be done for each device.
     devices.stage("huge", b"")
     os.truncate("boot/huge/fw", 1 << 30)
-    with open("boot/huge/small", "wb") as file:
-        file.write(b"x")
+    devices.stage("huge", b"x", "small")
     devices.promote("huge")
     with contextlib.ExitStack() as crowd:
-        links = [crowd.enter_context(socket.socket(socket.AF_INET, socket.SOCK_DGRAM)) for _ in range(50)]
+        links = [crowd.enter_context(devices.new_port(timeout=60)) for _ in range(50)]
         for link in links:
-            link.settimeout(60)
-            link.sendto(devices.request(8), devices.SERVER)
-        links[0].sendto(b"\0\1small\0octet\0", devices.SERVER)
-        assert links[0].recv(1024) == b"\0\3\0\1x", "the small file waited for the huge one"
+            devices.send_request(link, window=8)
+        assert devices.ask(links[0], "small")[0] == b"\0\3\0\1x", "the small file waited for the huge one"
         for link in links[1:]:
             assert link.recv(1024).startswith(b"\0\6")
     assert peak_memory(server) < 200 << 20, "each device had checksums of its own"
@@ -58,10 +53,7 @@ def check_curl(contents):
 def check_silent_crowd(server, contents):
     with contextlib.ExitStack() as crowd:
         for _ in range(SILENT_DEVICES):
-            link = crowd.enter_context(socket.socket(socket.AF_INET, socket.SOCK_DGRAM))
-            link.settimeout(5)
-            link.sendto(devices.request(8), devices.SERVER)
-            link.recv(1024)
+            devices.ask(crowd.enter_context(devices.new_port()), window=8)
         assert devices.download(8) == contents
         assert open_descriptors(server) >= SILENT_DEVICES, "the download waited for the silent ones"
 
@@ -75,15 +67,14 @@ def check_full_server(contents):
     # The crowd takes every descriptor, so a device has to ask until some of them are dropped.
     with contextlib.ExitStack() as crowd:
         for _ in range(200):
-            link = crowd.enter_context(socket.socket(socket.AF_INET, socket.SOCK_DGRAM))
-            link.sendto(devices.request(8), devices.SERVER)
+            devices.send_request(crowd.enter_context(devices.new_port()), window=8)
         assert devices.download(8) == contents
 
 
 small = random.Random(2).randbytes(300_000)
 devices.stage("small", small)
 devices.promote("small")
-with devices.running_server(preexec_fn=lambda: resource.setrlimit(resource.RLIMIT_NOFILE, (256, 256))):
+with devices.running_server(descriptors=256):
     check_full_server(small)
 with devices.running_server() as server:
     if shutil.which("curl"):

@@ -3,7 +3,6 @@
 import mmap
 import os
 import shutil
-import socket
 
 import devices
 
@@ -30,24 +29,20 @@ def overwrite_all_and_remove(release):
 
 
 def check_ends_with_error(change):
-    with socket.socket(socket.AF_INET, socket.SOCK_DGRAM) as link:
-        link.settimeout(5)
-        link.sendto(b"\0\1fw\0octet\0", devices.SERVER)
-        first, transfer = link.recvfrom(1024)
+    with devices.new_port() as link:
+        first, transfer = devices.ask(link)
         assert first == b"\0\3\0\1" + b"A" * 512, first
         change()
-        link.sendto(b"\0\4\0\1", transfer)
+        link.sendto(devices.ack(1), transfer)
         while (packet := link.recv(1024)) == first:  # A slow change outlasts the timeout.
             pass
-        assert packet.startswith(b"\0\5\0\0"), packet
+        assert devices.error_code(packet) == 0, packet
 
 
 def check_is_refused():
-    with socket.socket(socket.AF_INET, socket.SOCK_DGRAM) as link:
-        link.settimeout(5)
-        link.sendto(b"\0\1fw\0octet\0", devices.SERVER)
-        packet = link.recv(1024)
-        assert packet.startswith(b"\0\5\0\0"), packet[:20]
+    with devices.new_port() as link:
+        packet, _ = devices.ask(link)
+        assert devices.error_code(packet) == 0, packet[:20]
 
 
 for name in ["spare", "removed", "tail", "copied", "mapped"]:

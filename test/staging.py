@@ -16,7 +16,7 @@ def make_list(options=""):
 
 
 def check_is_refused(reason):
-    done = subprocess.run([devices.PROGRAM, "promote", "v2", "--root", "boot"], capture_output=True)
+    done = devices.try_to_promote("v2")
     assert (done.returncode, done.stdout) == (1, b""), done
     assert done.stderr == b"bootserver: %s\n" % reason, done
     assert devices.download(8) == b"one"

@@ -1,24 +1,11 @@
 #!/usr/bin/env python3
 """Devices that ask again from the same port, with files that are too large to simulate."""
 import os
-import pathlib
 import random
-import socket
 import struct
 import time
 
 import devices
-
-
-def new_port():
-    link = socket.socket(socket.AF_INET, socket.SOCK_DGRAM)
-    link.settimeout(60)
-    return link
-
-
-def ask(link, name, options=b""):
-    link.sendto(b"\0\1%s\0octet\0%s" % (name, options), devices.SERVER)
-    return link.recvfrom(1024)
 
 
 def expect_silence(link, seconds):
@@ -32,20 +19,20 @@ def expect_silence(link, seconds):
 
 def check_next_file():
     # The checksums of `r` take longer than the timeout of `cfg`.
-    with new_port() as link:
-        assert ask(link, b"cfg")[0] == b"\0\3\0\1hello world"
-        assert ask(link, b"r")[0] == b"\0\3\0\1" + bytes(512), "the device got its previous file"
-    with new_port() as link:
-        assert ask(link, b"cfg")[0] == b"\0\3\0\1hello world"
-        assert ask(link, b"none")[0].startswith(b"\0\5\0\1")
+    with devices.new_port(timeout=60) as link:
+        assert devices.ask(link, "cfg")[0] == b"\0\3\0\1hello world"
+        assert devices.ask(link, "r")[0] == b"\0\3\0\1" + bytes(512), "the device got its previous file"
+    with devices.new_port(timeout=60) as link:
+        assert devices.ask(link, "cfg")[0] == b"\0\3\0\1hello world"
+        assert devices.error_code(devices.ask(link, "none")[0]) == 1
         expect_silence(link, 3)
 
 
 def take_windows(link, last_block):
     """Asks for the firmware, and acknowledges as far as this block. Returns what came."""
-    answer, transfer = ask(link, b"fw", b"windowsize\0%d\0" % 64)
+    answer, transfer = devices.ask(link, window=64)
     assert answer.startswith(b"\0\6"), answer[:20]
-    link.sendto(b"\0\4\0\0", transfer)
+    link.sendto(devices.ack(0), transfer)
     blocks = []
     while len(blocks) < last_block:
         packet, sender = link.recvfrom(1024)
@@ -53,13 +40,13 @@ def take_windows(link, last_block):
         if packet[:4] == struct.pack("!HH", 3, (len(blocks) + 1) % 65536):
             blocks.append(packet[4:])
             if len(blocks) % 64 == 0 or len(blocks) == last_block:
-                link.sendto(b"\0\4" + packet[2:4], transfer)
+                link.sendto(devices.ack(len(blocks)), transfer)
     return b"".join(blocks)
 
 
 def check_restart_past_wrap(contents):
     # The first transfer's next blocks have the numbers of the second one's 65 to 128.
-    with new_port() as link:
+    with devices.new_port(timeout=60) as link:
         take_windows(link, 65_600)
         for _ in range(64):
             link.recv(1024)
@@ -70,8 +57,8 @@ def check_restart_past_wrap(contents):
 
 firmware = random.Random(1).randbytes(33 << 20)
 devices.stage("v1", firmware)
-pathlib.Path("boot/v1/cfg").write_bytes(b"hello world")
-pathlib.Path("boot/v1/r").touch()
+devices.stage("v1", b"hello world", "cfg")
+devices.stage("v1", b"", "r")
 os.truncate("boot/v1/r", 4 << 30)
 devices.promote("v1")
 with devices.running_server():
