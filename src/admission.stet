@@ -10,7 +10,15 @@ const max_transfers_per_address = 1000
 
 const transfer_ended = tasks.Notify.new()
 
-pub shared port Admission = Transfers { admit, begin_boot, take_turn, mark_heard, is_left, release }
+pub shared port Admission = Transfers {
+  admit,
+  begin_boot,
+  take_turn,
+  mark_heard,
+  is_abandoned,
+  is_superseded,
+  leave,
+}
 
 // A request as it arrived, and where it came from.
 pub data Request { sender: addr.Endpoint, packet: List<u8> }
@@ -18,20 +26,44 @@ pub data Request { sender: addr.Endpoint, packet: List<u8> }
 pub type Turn = send | wait | superseded
 
 // A place among the running transfers, which is given up however its task ends.
-pub unique type Ticket { address: Addr, id: u64 } cleanup Admission.release(address, id)
+pub unique type Ticket { address: Addr, id: u64 } cleanup Admission.leave(address, id)
 
-type Entry {
-  id: u64,
-  port: u16,
-  repeatable: Request?,   // Until a device is heard from, it may not have heard from us.
-  is_left: Bool = false,  // The device has asked anew, and has acknowledged no more of this since.
-  file: FileId? = none,
+type Entry { id: u64, port: u16, standing: Standing, stage: Stage = :opening }
+
+// A transfer is answering once its file is open, even if it still has to wait for its turn.
+type Stage = opening | answering(FileId)
+
+// Whether the device still wants a transfer.
+type Standing =
+  | unheard(Request)  // It may not have heard from us, so the same request again is only a repeat.
+  | wanted            // The same request again means that it has started over.
+  | abandoned         // It has asked anew, and has acknowledged no more of this since.
+
+// What a device does, as one of its transfers sees it.
+type Event = new_request | new_boot | idle_ack | progress
+
+// After a new request, the device takes whatever comes to that port for its answer. But if it then
+// acknowledges more of the old transfer, that request was only repeated by the network.
+//
+// No request of a new boot is a repeat of one from before it. An unacknowledged answer to one of
+// those could pass for the new boot's, so it isn't resent. But one whose file is still being opened
+// goes out, since it may be for another device at the same address.
+table standing_after(event: Event, standing: Standing, stage: Stage) -> Standing {
+  :new_request | _           | _             => :abandoned
+  :progress    | _           | _             => :wanted
+  :new_boot    | :unheard(_) | :answering(_) => :abandoned
+  :new_boot    | :unheard(_) | :opening      => :wanted
+  :idle_ack    | :unheard(_) | _             => :wanted
+  _            | _           | _             => standing
 }
 
-fn Entry.leave(edit self) {
-  @repeatable = none
-  @is_left = true
+fn Entry.note(edit self, event: Event) { @standing = standing_after(event, @standing, @stage) }
+
+fn Entry.is_repeated_by(self, request: Request) -> Bool {
+  @standing is :unheard(own) and own == request
 }
+
+fn Entry.sends_other_than(self, file: FileId) -> Bool { @stage is :answering(own) and own != file }
 
 // An address's entries are in the order of their requests.
 pub type Transfers { by_address: Map<Addr, List<Entry>> = Map(), next_id: u64 = 0 }
@@ -42,50 +74,44 @@ pub fn Transfers.new() -> Transfers { Transfers {} }
 // Returns none for a request that should be ignored. A repeated one would start a second transfer
 // to the same device, perhaps of another release.
 pub fn Transfers.admit(edit self, request: Request) -> Ticket? {
-  // Any request but a repeat leaves all its port's earlier transfers, whether or not it's admitted.
+  // Any request but a repeat abandons all its port's earlier transfers, whether or not it's
+  // admitted.
   spec earlier = (old self).entries_of(request.sender.address)
-  claim if every entry in earlier { entry.repeatable != request } {
+  claim if every entry in earlier { entry.standing != :unheard(request) } {
     every i, entry in earlier {
       if entry.port == request.sender.port {
         @entries_of(request.sender.address).get(i) is some(kept)
           and kept.id == entry.id
-          and kept.is_left
-          and kept.repeatable is none
+          and kept.standing is :abandoned
       }
     }
   }
 
   address = request.sender.address
   edit entries = @by_address.get_or_insert(address, [])
-  if entries.any(entry => entry.repeatable == request) { return none }
+  if entries.any(entry => entry.is_repeated_by(request)) { return none }
 
-  // The device will take whatever comes next for its answer, even if this request gets none.
   for at, edit entry in entries {
     invariant every done in entries[..at] {
-      if done.port == request.sender.port { done.is_left and done.repeatable is none }
+      if done.port == request.sender.port { done.standing is :abandoned }
     }
 
-    if entry.port == request.sender.port { entry.leave() }
+    if entry.port == request.sender.port { entry.note(:new_request) }
   }
 
   if entries.size >= max_transfers_per_address { return none }
 
   id = @next_id
   @next_id +%= 1
-  entries.push(Entry { id, port: request.sender.port, repeatable: request })
+  entries.push(Entry { id, port: request.sender.port, standing: :unheard(request) })
   Ticket { address, id }
 }
 
-// No request of the new boot is a repeat of one from before it. An answer to one of those that was
-// never acknowledged could pass for the new boot's, so it isn't resent. But one that has yet to go
-// out still does, since it may be for another device at the same address.
+// Records that the ticket's request begins a boot, which the address's earlier ones aren't part of.
 pub fn Transfers.begin_boot(edit self, ticket: Ticket) {
   edit entries = @by_address.get(ticket.address) else return
   at = entries.find_where(entry => entry.id == ticket.id) else return
-  for edit entry in entries[..at] {
-    if entry.repeatable is not none and entry.file is not none { entry.is_left = true }
-    entry.repeatable = none
-  }
+  for edit entry in entries[..at] { entry.note(:new_boot) }
 }
 
 // Waits until no other file is going to the device's port. Returns false if the wait is canceled,
@@ -107,42 +133,52 @@ pub fn wait_for_turn(ticket: Ticket, file: FileId) -> Bool {
 pub fn Transfers.take_turn(edit self, ticket: Ticket, file: FileId) -> Turn {
   claim if result is :send {
     @by_address.get(ticket.address) is some(entries) and any own in entries {
-      own.id == ticket.id and own.file == file and every other in entries {
-        if other.port == own.port { other.file is none or other.file == file }
+      own.id == ticket.id and own.stage == :answering(file) and every other in entries {
+        if other.port == own.port { other.stage is :opening or other.stage == :answering(file) }
       }
     }
   }
 
   edit entries = @by_address.get(ticket.address) else return :superseded
   at = entries.find_where(entry => entry.id == ticket.id) else return :superseded
-  entries[at].file = file
-  port = entries[at].port
+  entries[at].stage = :answering(file)
+  turn_of(entries, at)
+}
+
+fn turn_of(entries: [Entry], at: Size) -> Turn {
+  require at < entries.size
+
+  Entry { port, stage, .. } = entries[at]
+  :answering(file) = stage else return :wait
   rival = entries.find_last_where(entry => entry.port == port and entry.sends_other_than(file))
     else return :send
   if rival > at { :superseded } else { :wait }
 }
 
-fn Entry.sends_other_than(self, file: FileId) -> Bool { @file is some(own) and own != file }
+// Whether a later request from the same port is ready to send another file.
+pub fn Transfers.is_superseded(self, ticket: Ticket) -> Bool {
+  entries = @by_address.get(ticket.address) else return true
+  at = entries.find_where(entry => entry.id == ticket.id) else return true
+  turn_of(entries, at) is :superseded
+}
 
-// From now on, the same request means that the device has started over. One that has acknowledged
-// more than before hasn't done so, and any later request was only repeated by the network.
+// Records an acknowledgment. It's progress if it's of more than the device had acknowledged before.
 pub fn Transfers.mark_heard(edit self, ticket: Ticket, is_progress: Bool) {
   edit entries = @by_address.get(ticket.address) else return
   edit entry = entries.first_where(other => other.id == ticket.id) else return
-  entry.repeatable = none
-  if is_progress { entry.is_left = false }
+  entry.note(if is_progress { :progress } else { :idle_ack })
 }
 
-pub fn Transfers.is_left(self, ticket: Ticket) -> Bool {
+pub fn Transfers.is_abandoned(self, ticket: Ticket) -> Bool {
   claim every entry in @entries_of(ticket.address) {
-    if entry.id == ticket.id and entry.is_left { result }
+    if entry.id == ticket.id and entry.standing is :abandoned { result }
   }
 
   entries = @by_address.get(ticket.address) else return false
-  entries.any(entry => entry.id == ticket.id and entry.is_left)
+  entries.any(entry => entry.id == ticket.id and entry.standing is :abandoned)
 }
 
-pub fn Transfers.release(edit self, address: Addr, id: u64) {
+pub fn Transfers.leave(edit self, address: Addr, id: u64) {
   edit entries = @by_address.get(address) else return
   entries.retain(entry => entry.id != id)
   if entries.is_empty() { _ = @by_address.swap_remove(address) }

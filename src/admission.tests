@@ -27,7 +27,7 @@ test "an address at its limit keeps only itself out, and nothing is left when it
   expect Admission.by_address.is_empty()
 }
 
-test "a request leaves its port's transfers even at the limit, but a repeat leaves none" {
+test "a request abandons its port's transfers even at the limit, but a repeat abandons none" {
   var tickets = List<Ticket>()
   for port in 1..=1000 {
     tickets.push(Admission.admit(request("10.0.0.1", port)) else panic("refused too soon"))
@@ -35,7 +35,8 @@ test "a request leaves its port's transfers even at the limit, but a repeat leav
 
   expect Admission.admit(request("10.0.0.1", 1)) is none
   expect Admission.admit(request("10.0.0.1", 2, "other")) is none
-  expect Admission.is_left(tickets[1]) and tickets.count(ticket => Admission.is_left(ticket)) == 1
+  expect Admission.is_abandoned(tickets[1])
+    and tickets.count(ticket => Admission.is_abandoned(ticket)) == 1
 }
 
 type Port = Int where 1 <= it <= 3

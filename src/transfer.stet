@@ -19,9 +19,9 @@ pub table Outcome | description: Literal {
 
 type Event = ack(u16) | ended(Outcome) | nothing
 
-// A transfer that its device has left sends nothing, but it still listens, since the network may
-// just have repeated a request. For the same reason, it only makes way for another file when a wait
-// brings nothing. Fails if the image can't be read.
+// A transfer that its device has abandoned sends nothing, but it still listens, since the network
+// may just have repeated a request. For the same reason, it only makes way for another file when a
+// wait brings nothing. Fails if the image can't be read.
 pub fn run(link: Link, image: Image, offered_size: OfferedSize?, ticket: Ticket) -> Outcome {
   // Nothing is opened once a transfer has begun, so it can't come to read another release.
   claim never uses files except [Image.read_blocks]
@@ -35,10 +35,11 @@ pub fn run(link: Link, image: Image, offered_size: OfferedSize?, ticket: Ticket)
     }
   }
 
-  // No burst goes out unless the table has just said that the device hasn't left this transfer.
+  // No burst goes out unless the table has just said that the device hasn't abandoned this
+  // transfer.
   claim before Udp.reply(_, _, packet) {
     if packet.be16(0) == 3 or packet.be16(0) == 6 {
-      after Window.next_step(_, _) returned _ { Admission.is_left(ticket) returned false }
+      after Window.next_step(_, _) returned _ { Admission.is_abandoned(ticket) returned false }
     }
   }
 
@@ -61,7 +62,7 @@ pub fn run(link: Link, image: Image, offered_size: OfferedSize?, ticket: Ticket)
   var window = Window.new(offered_size, image.last_block())
   while not tasks.is_canceled() {
     match window.next_step(Clock.monotonic()) {
-      :send_options | :send(_) if Admission.is_left(ticket) =>
+      :send_options | :send(_) if Admission.is_abandoned(ticket) =>
         window.mark_withheld(Clock.monotonic())
       :send_options => {
         link.send(packets.option_ack(window.size))
@@ -78,9 +79,7 @@ pub fn run(link: Link, image: Image, offered_size: OfferedSize?, ticket: Ticket)
           Admission.mark_heard(ticket, is_progress: window.acknowledged > acknowledged)
         }
         :ended(outcome) => return outcome
-        :nothing => if Admission.take_turn(ticket, image.file_id) is :superseded {
-          return :superseded
-        }
+        :nothing => if Admission.is_superseded(ticket) { return :superseded }
       }
       :finish => return :finished
       :give_up => return :device_silent

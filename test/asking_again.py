@@ -36,7 +36,7 @@ def take_windows(link, last_block):
     blocks = []
     while len(blocks) < last_block:
         packet, sender = link.recvfrom(1024)
-        assert sender == transfer, "the device was sent a block of the transfer that it had left"
+        assert sender == transfer, "the device was sent a block of the transfer that it had abandoned"
         if packet[:4] == struct.pack("!HH", 3, (len(blocks) + 1) % 65536):
             blocks.append(packet[4:])
             if len(blocks) % 64 == 0 or len(blocks) == last_block:

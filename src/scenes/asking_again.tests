@@ -191,12 +191,12 @@ type Device {
   latest: (net.Peer, u8)? = none,  // the last block that has come since it asked, and its sender
   acknowledged: List<(net.Peer, u8)> = [],
   senders: Set<net.Peer> = Set(),
-  left: Set<net.Peer> = Set(),  // those from before it last asked anew
+  abandoned: Set<net.Peer> = Set(),  // those from before it last asked anew
 }
 
 fn Device.ask(edit self, wish: Wish) {
   if wish != @wish or not @is_repeatable {
-    @left.add_all(@senders)
+    @abandoned.add_all(@senders)
     @latest = none
   }
 
@@ -206,7 +206,7 @@ fn Device.ask(edit self, wish: Wish) {
   // A block may have been on its way already.
   for Datagram { sender, packet } in @client.listen(1ms) {
     @senders.add(sender)
-    if @expects(sender, packet) { @take_in(sender, packet) } else { @left.add(sender) }
+    if @expects(sender, packet) { @take_in(sender, packet) } else { @abandoned.add(sender) }
   }
 }
 
@@ -219,7 +219,7 @@ fn Device.listen(edit self, time: Duration) {
 }
 
 fn Device.expects(self, sender: net.Peer, packet: [u8]) -> Bool {
-  not @left.has(sender) and match packet {
+  not @abandoned.has(sender) and match packet {
     [0, 6, ..] => @wish == :k_by_windows
     [0, 3, ..] if packet.contains("cfg") => @wish == :cfg
     [0, 3, ..] => @wish is some(:k | :k_by_windows)
@@ -269,7 +269,7 @@ test "a port is only sent blocks for its latest request, and that one is answere
       device.listen(1200ms)
     }
 
-    expect device.senders.size > device.left.size
+    expect device.senders.size > device.abandoned.size
     device.listen(20s)
   })
 }
