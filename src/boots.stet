@@ -5,14 +5,27 @@ import addr { Addr }
 import io
 import tasks
 import ./image { Image }
+import ./refusals
 import ./releases { FolderId, Release }
 
 const line_moved = tasks.Notify.new()
 
-pub shared port Boots = Devices { arrive, take_turn, begin, confirm, leave, forget_ended, list }
+pub shared port Boots = Devices {
+  arrive,
+  take_turn,
+  begin,
+  confirm,
+  undo,
+  leave,
+  forget_ended,
+  list,
+}
 
 // A read request, from its arrival until it's refused or its transfer ends, however its task does.
 pub unique type Visit { address: Addr, id: Int } cleanup Boots.leave(address, id)
+
+// A boot whose first request has yet to be answered. It's undone unless it's confirmed.
+unique type Trial { address: Addr, id: Int } cleanup Boots.undo(address, id)
 
 pub type Turn = begin | join(Release) | wait
 
@@ -48,48 +61,38 @@ pub type Devices {
   next_id: Int = 0,
 }
 
-// Opens a file of the device's boot, and first begins one on the current release if it has none.
-// In that case, `on_new_boot` is called before anything is opened. If this fails, the new boot only
-// stands if the caller confirms it.
-pub fn open(visit: Visit, root: Path, file_name: Str, on_new_boot: fn()) -> Image {
-  claim if succeeds {
-    any releases.open_pinned(in_root, _, name) returned image {
-      in_root == root and name == file_name and identical(image, result)
-    }
-  }
-
-  claim before Boots.begin(_, _, _, _) { Boots.take_turn(visit, _, _) returned :begin }
-
-  // The release is the one that the table gave, or a new boot's. That boot is in the table, and so
-  // is listed, before the pointer is read for the last time.
-  claim before releases.open_pinned(_, release, _) {
-    Boots.take_turn(visit, _, _) returned :join(release)
-      or (last Boots.begin(_, _, begun, _) returned _
-        and begun == release
-        and after Boots.begin(_, _, _, _) returned _ { io.Folder.read_text returned _ })
-  }
-
-  path = releases.path_of(file_name)
+// Waits behind the device's earlier requests. Only returns :wait if that's canceled.
+pub fn wait_for_turn(visit: Visit, file_name: Str) -> Turn {
   var turn = Turn.wait
   _ = line_moved.derive(visit.id).wait_until(() => {
-    turn = Boots.take_turn(visit, path, Clock.monotonic())
+    turn = Boots.take_turn(visit, releases.path_of(file_name), Clock.monotonic())
     turn is not :wait
   })
 
-  match turn {
-    :join(release) => releases.open_pinned(root, release, file_name)
-    :begin => {
-      on_new_boot()
-      image = releases.open_and_pin(
-        root,
-        file_name,
-        (release, folder) => Boots.begin(visit, path, release, folder),
-      )
-      Boots.confirm(visit)
-      image
-    }
-    :wait => fail io.error(root, :canceled)
+  turn
+}
+
+// Begins a boot on the current release, and opens its first file. The boot stands if that file is
+// served or isn't found, since a loader that goes on to its next choice will ask for this one first
+// when it restarts. Any other failure begins no boot.
+pub fn open_first_file(visit: Visit, root: Path, file_name: Str) -> Image {
+  trial = Trial { address: visit.address, id: visit.id }
+  image = releases.open_and_pin(
+    root,
+    file_name,
+    (release, folder) => Boots.begin(visit, releases.path_of(file_name), release, folder),
+  ) catch io.Error(e) {
+    if refusals.for_file(e.reason) == :not_found { trial.confirm(visit) }
+    fail e
   }
+
+  trial.confirm(visit)
+  image
+}
+
+fn Trial.confirm(take self, visit: Visit) {
+  @cancel_cleanup()
+  Boots.confirm(visit)
 }
 
 // Returns when it's canceled.
@@ -140,7 +143,8 @@ pub fn Devices.take_turn(edit self, visit: Visit, path: Str, now: MonotonicTime)
   :begin
 }
 
-// The boot is listed from now on, but it's undone if the visit ends without being confirmed.
+// The boot is listed from now on, but the device's other requests wait until it's confirmed or its
+// visit ends.
 pub fn Devices.begin(edit self, visit: Visit, path: Str, release: Release, take folder: io.Folder) {
   claim every address: Addr {
     if address == visit.address {
@@ -168,11 +172,18 @@ pub fn Devices.confirm(edit self, visit: Visit) {
   if edit @by_address.get(visit.address) is some(device) { device.leave_line(visit.id) }
 }
 
-pub fn Devices.leave(edit self, address: Addr, id: Int) {
+pub fn Devices.undo(edit self, address: Addr, id: Int) {
   claim every other: Addr {
     @release_of(other) == (old self).release_of(other)
       or (other == address and (old self).boot_of(other)?.id == id and @boot_of(other) is none)
   }
+
+  if edit @by_address.get(address) is some(device) and device.boot?.id == id { device.boot = none }
+}
+
+// The gap starts again if the request was part of the boot, or was refused while that was going on.
+pub fn Devices.leave(edit self, address: Addr, id: Int) {
+  claim every other: Addr { @release_of(other) == (old self).release_of(other) }
 
   gap = @gap else return
   edit device = @by_address.get(address) else return
@@ -181,9 +192,7 @@ pub fn Devices.leave(edit self, address: Addr, id: Int) {
 
   edit boot = device.boot else return
   now = Clock.monotonic()
-  if was_in_line and boot.id == id {
-    device.boot = none
-  } else if boot.visits.has(id) or (was_in_line and boot.is_going_on(now)) {
+  if boot.visits.has(id) or (was_in_line and boot.is_going_on(now)) {
     boot.visits.retain(visit => visit != id)
     boot.lasts_until = now + gap
   }

@@ -47,6 +47,10 @@ fn begin(visit: Visit, path: Str, on: Release) {
   Boots.begin(visit, path, on, io.Folder.open_to_read("."))
 }
 
+fn settle(visit: Visit, stands: Bool) {
+  if stands { Boots.confirm(visit) } else { Boots.undo(visit.address, visit.id) }
+}
+
 test "boots begin, last and end as the model says" (actions: List<Action>) {
   var history = List<Request>(), running = List<(Int, Visit)>(), current = 0, now = 0
   for action in actions {
@@ -62,7 +66,7 @@ test "boots begin, last and end as the model says" (actions: List<Action>) {
           } else {
             expect turn_of(visit, file.name) == :begin
             begin(visit, file.name, release(current))
-            if answer is :served | :not_found { Boots.confirm(visit) }
+            settle(visit, stands: answer is :served | :not_found)
           }
         }
 
@@ -102,7 +106,7 @@ test "requests wait in order behind one that may begin a boot, and other devices
     Boots.forget_ended(Clock.monotonic() + 1h)
     begin(visit, "k", release(1))
     expect turn_of(second, "d") == :wait and turn_of(arrive(:b), "d") == :begin
-    if is_served { Boots.confirm(visit) }
+    settle(visit, stands: is_served)
   }
 
   first = none
