@@ -5,7 +5,7 @@ import net
 import serving
 import tasks
 import ./boots { Boots }
-import ./releases
+import ./promotion
 import ./server
 import ./status
 
@@ -84,7 +84,7 @@ fn serve(options: ServeOptions) -> u8 {
 }
 
 fn promote(root: Path, release: Str) -> u8 {
-  releases.promote(root, release) catch e { return io.report(1, "bootserver: {e}") }
+  promotion.promote(root, release) catch e { return io.report(1, "bootserver: {e}") }
   Console.line("promoted {release}")
   0
 }
