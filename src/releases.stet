@@ -1,18 +1,12 @@
 // The releases on disk. The root folder has a folder for each release, and a file that names the
 // current one.
-import file_details
 import io
-import system { FileTime }
-import tasks
-import unix { FileInfo, Metadata }
+import unix { FileInfo }
 import ./image { Image }
-import ./links { Place }
+import ./links
+import ./writers
 
 pub const pointer_file = "current"
-
-// Two writes that are closer than this may leave a file with the same time. It's twice the longest
-// tick of Linux's clock.
-const disk_tick = 20ms
 
 // One staging of a release. A folder that later takes its name is another.
 pub data Release { name: Text, folder_id: FolderId }
@@ -46,25 +40,18 @@ pub fn open_current(root: Path, file_name: Str) -> Image {
   claim if succeeds { was_opened_in(root, result.release, file_name, result.file) }
 
   // The pointer named that release both just before the file was opened, and after.
-  claim before open_in(_, release, _, _) { is_named_current(root, release) }
+  claim before open_folder(_, release) { is_named_current(root, release) }
+  claim before writers.open(release, _, _) { is_named_current(root, release) }
   claim before Image.new(_, _, _) {
-    after open_in(_, _, _, _) returned _ { current_name returned _ }
+    after writers.open(_, _, _) returned _ { current_name returned _ }
   }
 
-  // Between reading the pointer and opening the file, an operator may promote another release and
-  // start to remove this one. So what's found only counts if the pointer still says the same.
-  loop {
-    release = current_name(root)
-    opened_at = Clock.now()
-    (file, metadata, place) = open_in(root, release, none, file_name) catch e {
-      if current_name(root) == release { fail e }
-      continue
-    }
+  opened = try_on_current(root, name => {
+    found = writers.open(name, open_folder(root, name), path_of(file_name))
+    if current_name(root) == name { some(found) } else { none }
+  })
 
-    if current_name(root) != release { continue }
-    wait_until_settled(place, metadata.modified, opened_at)
-    return Image.new(release, file, metadata)
-  }
+  opened.into_image()
 }
 
 // Opens a file of the current release, and passes that release to `pin` while it's still current.
@@ -78,17 +65,12 @@ pub fn open_and_pin(root: Path, file_name: Str, pin: fn(Release, take io.Folder)
 
   claim before open_pinned(_, release, _) { is_named_current(root, release.name) }
 
-  loop {
-    name = current_name(root)
-    {
-      folder = open_folder(root, name)
-      release = Release { name, folder_id: id_of(folder) }
-      pin(release, folder)
-      if current_name(root) == name { return open_pinned(root, release, file_name) }
-    } catch e {
-      if current_name(root) == name { fail e }
-    }
-  }
+  try_on_current(root, name => {
+    folder = open_folder(root, name)
+    release = Release { name, folder_id: id_of(folder) }
+    pin(release, folder)
+    if current_name(root) == name { some(open_pinned(root, release, file_name)) } else { none }
+  })
 }
 
 // Opens a file of this release, whichever is current. If its folder has no time of creation, the
@@ -103,10 +85,24 @@ pub fn open_pinned(root: Path, release: Release, file_name: Str) -> Image {
     any id_of(seen) returned id { identical(seen, folder) and id == release.folder_id }
   }
 
-  opened_at = Clock.now()
-  (file, metadata, place) = open_in(root, release.name, release.folder_id, file_name)
-  wait_until_settled(place, metadata.modified, opened_at)
-  Image.new(release.name, file, metadata)
+  folder = open_folder(root, release.name)
+  if id_of(folder) != release.folder_id { fail NoRelease { cause: folder.error("", :changed) } }
+  writers.open(release.name, folder, path_of(file_name)).into_image()
+}
+
+// Just after the pointer is read, an operator may promote another release and start to remove this
+// one. So an attempt's failure only counts if the pointer still says the same. The attempt returns
+// none to be made again, if it finds for itself that the pointer has moved.
+fn try_on_current<T: Owned, E>(root: Path, attempt: fn(Str) -> T? fails E) -> T {
+  loop {
+    name = current_name(root)
+    outcome = attempt(name) catch e {
+      if current_name(root) == name { fail e }
+      continue
+    }
+
+    if take outcome is some(found) { return found }
+  }
 }
 
 fn current_name(root: Path) -> Text fails NoRelease {
@@ -138,55 +134,6 @@ fn id_of(folder: io.Folder) -> FolderId {
   }
 
   FolderId { device: stat.device, inode: stat.inode, created }
-}
-
-// With a `folder_id`, no other folder of that name will do.
-fn open_in(
-  root: Path,
-  release: Str,
-  folder_id: FolderId?,
-  file_name: Str,
-) -> (io.File, Metadata, Place) {
-  claim if succeeds { was_opened_in(root, release, file_name, result.0) }
-
-  // The state that a transfer holds its file to is from before the test for a writer.
-  claim file_details.metadata_of.calls.size <= 1
-  claim before io.Folder.is_open_for_writing(_, _) { file_details.metadata_of returned _ }
-
-  // That test is of the file itself, since the system can't tell of a link.
-  claim before io.Folder.is_open_for_writing(parent, path) {
-    any links.open(_, _) returned opened {
-      identical(parent, opened.1.folder()) and path == opened.1.path
-    }
-  }
-
-  folder = open_folder(root, release)
-  if folder_id is some(expected) and id_of(folder) != expected {
-    fail NoRelease { cause: folder.error("", :changed) }
-  }
-
-  (file, place) = links.open(folder, path_of(file_name))
-
-  // A writer that has paused changes nothing for a transfer to notice. The metadata is read first,
-  // so that one who opens the file after this test is noticed by its size or its time.
-  metadata = file_details.metadata_of(file)
-  check_no_writer(place)
-  (file, metadata, place)
-}
-
-// If a file had only just been written when it was opened, its next write may not move its time. So
-// it's tested for a writer again, once any write would.
-fn wait_until_settled(take place: Place, modified: FileTime, opened_at: Moment) {
-  if FileTime.of(opened_at - disk_tick) < modified < FileTime.of(Clock.now() + disk_tick) {
-    _ = tasks.sleep(disk_tick)
-    check_no_writer(place)
-  }
-}
-
-// This goes by the file's own path, since a link to it may have been changed.
-fn check_no_writer(place: Place) {
-  folder = place.folder()
-  if folder.is_open_for_writing(place.path) == true { fail folder.error(place.path, :busy) }
 }
 
 // Many devices begin a name with a slash, by which they mean the top of what's served.
