@@ -3,21 +3,11 @@
 // The answer to a device's options is acknowledged as block 0, so it's treated as that block here.
 must only panic explicitly
 
-import ./pace { Pace }
+import ./pace { Attempt, Pace, Progress }
 import ./packets { OfferedSize }
 
 // This keeps a burst to 33 KB, which a switch's buffer can be expected to hold.
 const max_size = 64
-
-// A slow device has to work through the repeats too. If they come faster than it can, it falls ever
-// further behind. So the timeout follows the device, up to a limit that depends on its window.
-const shortest_timeout = 1s
-const longest_timeout_per_block = 300ms
-
-// A device that loses the end of a window says nothing until a resend prompts it, so it looks as
-// slow as the timeout is long. It shows itself by answering the first resend this soon, and
-// stopping short. A slow device may do that by chance, so the first time doesn't count.
-const prompt_answer_time = 100ms
 
 const max_attempts = 10
 
@@ -36,14 +26,9 @@ pub type Window {
   last_resent: Int? = none,  // the last block that the latest burst repeated, if it repeated any
   attempts: Int = 0,  // how many bursts have been due since `acknowledged` last moved
   due: MonotonicTime = MonotonicTime.distant_past(),  // when the next burst goes out
-  progress_at: MonotonicTime = MonotonicTime.distant_past(),  // when `acknowledged` last moved
-  sent_at: MonotonicTime = MonotonicTime.distant_past(),  // when the latest burst went out
-  busy_since: MonotonicTime = MonotonicTime.distant_past(),  // when the device began this window
-  was_prompted: Bool = false,  // whether a first resend has ever brought a prompt, short answer
-  timeout: Duration = shortest_timeout,
   pace: Pace = Pace.new(),
 }
-  claim 1s <= @timeout <= max(1s, 300ms * @size)
+  claim 1s <= @pace.timeout <= max(1s, 300ms * @size)
   claim 1 <= @last_block <= Size.max_items() and 0 <= @attempts <= max_attempts
   claim -1 <= @acknowledged <= @sent <= @window_end()
   claim if @attempts > 0 { not @is_echo() }
@@ -56,7 +41,7 @@ pub fn Window.new(offered_size: OfferedSize?, last_block: Int) -> Window {
   claim result.last_block == last_block and result.sent == result.acknowledged <= 0
   claim result.size == min(offered_size else 1, 64)
     and result.attempts == 0
-    and result.timeout == 1s
+    and result.pace.timeout == 1s
   claim result.acknowledged == if offered_size is none { 0 } else { -1 }
 
   size = offered_size else return Window { size: 1, last_block }
@@ -106,12 +91,12 @@ fn Window.window_end(self) -> Int {
 pub fn Window.mark_sent(edit self, now: MonotonicTime) {
   proved require @attempts < max_attempts
   claim @acknowledged == old @acknowledged and @attempts == old @attempts + 1
-  claim @timeout == old @timeout and @due == now + @timeout
-  claim @sent_at == now
+  claim @pace.timeout == old @pace.timeout and @due == now + @pace.timeout
+  claim @pace.sent_at == now
   claim if old @attempts == 0 {
-    @busy_since == now or @busy_since == @progress_at
+    @pace.busy_since == now or @pace.busy_since == @pace.progress_at
   } else {
-    @busy_since == old @busy_since
+    @pace.busy_since == old @pace.busy_since
   }
 
   claim every earlier: MonotonicTime {
@@ -130,29 +115,29 @@ pub fn Window.mark_sent(edit self, now: MonotonicTime) {
       and @pace.max_hasty_bursts == old @pace.max_hasty_bursts
   }
 
-  if @attempts == 0 and @acknowledged < @sent {
-    @pace.note_hasty_burst()
-    @busy_since = @progress_at  // A quick answer may be to the blocks that were still in flight.
-  } else if @attempts == 0 {
-    @busy_since = now
+  if @attempts > 0 {
+    @pace.note_resend(now)
+  } else if @acknowledged < @sent {
+    @pace.note_hasty_burst(now)
+  } else {
+    @pace.note_fresh_burst(now)
   }
 
   @last_resent = if @acknowledged < @sent and not @is_echo() { @sent } else { none }
   @sent = @window_end()
-  @sent_at = now
   @attempts += 1
-  @due = now + @timeout
+  @due = now + @pace.timeout
 }
 
 // Records that what `next_step` asked for was held back. That uses up an attempt, as a loss would.
 pub fn Window.mark_withheld(edit self, now: MonotonicTime) {
   proved require @attempts < max_attempts
   claim @acknowledged == old @acknowledged and @sent == old @sent and @attempts == old @attempts + 1
-  claim @timeout == old @timeout and @due == now + @timeout
+  claim @pace.timeout == old @pace.timeout and @due == now + @pace.timeout
 
   @last_resent = none
   @attempts += 1
-  @due = now + @timeout
+  @due = now + @pace.timeout
 }
 
 // Takes in an acknowledgment. One that isn't for a block in flight changes nothing, not even a
@@ -175,31 +160,34 @@ pub fn Window.acknowledge(edit self, number: u16, now: MonotonicTime) {
   // Progress starts the count of attempts again. The next burst follows at once if nothing is in
   // flight, and otherwise after the wait that suits the device.
   claim if @acknowledged > old @acknowledged {
-    answer_time = if old @attempts == 1 { now - old @sent_at } else { 0s }
-    wait = @pace.wait_after(@acknowledged, answer_time, @timeout)
     @attempts == 0
-      and @progress_at == now
-      and @due == if @acknowledged == @sent { now } else { now + wait }
+      and @pace.progress_at == now
+      and @due == if @acknowledged == @sent { now } else { now + @pace.wait_after(@acknowledged) }
+  }
+
+  // That wait only goes by the time that an answer took if there was just one burst to answer.
+  claim if @acknowledged > old @acknowledged {
+    @pace.answer_time == if old @attempts == 1 { now - old @pace.sent_at } else { 0s }
   }
 
   // Within its window's limit, a device is given twice as long as it has just needed. One that was
-  // quick goes back to a second, and so does one that again needed a resend to prompt it.
+  // quick goes back to a second, and so does one that has again lost the end of a window.
   claim if @acknowledged > old @acknowledged {
-    needed = now - old @busy_since
-    was_prompt = old @attempts == 2 and now - old @sent_at < 100ms and @acknowledged < @sent
-    @busy_since == old @busy_since
-      and @was_prompted == (old @was_prompted or was_prompt)
-      and if was_prompt and old @was_prompted {
-        @timeout == 1s
+    needed = now - old @pace.busy_since
+    lost_end = (old self).has_just_resent_once(now) and @acknowledged < @sent
+    @pace.busy_since == old @pace.busy_since
+      and @pace.has_lost_window_end == (old @pace.has_lost_window_end or lost_end)
+      and if lost_end and old @pace.has_lost_window_end {
+        @pace.timeout == 1s
       } else {
-        min(needed * 2, 300ms * @size) <= @timeout <= max(needed * 2, 1s)
+        min(needed * 2, 300ms * @size) <= @pace.timeout <= max(needed * 2, 1s)
       }
   }
 
   // Only a pause that the device ends with no prompting makes the server slower to answer it.
   claim @pace.longest_pause
     == if @acknowledged > old @acknowledged and old @attempts == 0 {
-      max(old @pace.longest_pause, now - old @progress_at)
+      max(old @pace.longest_pause, now - old @pace.progress_at)
     } else {
       old @pace.longest_pause
     }
@@ -208,29 +196,29 @@ pub fn Window.acknowledge(edit self, number: u16, now: MonotonicTime) {
   claim every later: MonotonicTime {
     if @acknowledged > old @acknowledged {
       @next_step(later) is not :give_up
-        and (later < now + @timeout or @next_step(later) is not :wait(_))
+        and (later < now + @pace.timeout or @next_step(later) is not :wait(_))
     }
   }
 
   block = @block_in_flight(number) else return
   prove has_number(block, number)
-  if @attempts == 0 { @pace.note_pause(now - @progress_at) }
-  if block == @acknowledged + @size { @pace.note_whole_window() }
+  progress = Progress {
+    follows: latest_attempt(@attempts),
+    stops_short: block < @sent,
+    is_whole_window: block == @acknowledged + @size,
+  }
 
-  // After a timeout, there's no telling which burst is being answered.
-  answer_time = if @attempts == 1 { now - @sent_at } else { 0s }
-  is_prompted = @attempts == 2 and block < @sent and now - @sent_at < prompt_answer_time
-  time_needed = now - if is_prompted and @was_prompted { @sent_at } else { @busy_since }
-  if is_prompted { @was_prompted = true }
+  @pace.note_progress(progress, @size, now)
   @acknowledged = block
   @attempts = 0
-  @progress_at = now
-  @timeout = @timeout_after(time_needed)
-  @due = if block == @sent { now } else { now + @pace.wait_after(block, answer_time, @timeout) }
+  @due = if progress.stops_short { now + @pace.wait_after(block) } else { now }
 }
 
-fn Window.timeout_after(self, time_needed: Duration) -> Duration {
-  max(min(time_needed * 2, longest_timeout_per_block * @size), shortest_timeout)
+table latest_attempt(attempts: Int) -> Attempt {
+  0    => :none_yet
+  1    => :first_burst
+  2    => :first_resend
+  else => :later_resend
 }
 
 // Finds the block with this number on the wire, among those that are sent and not acknowledged.
@@ -241,6 +229,11 @@ fn Window.block_in_flight(self, number: u16) -> Int? {
 
 spec fn Window.is_in_flight(self, number: u16) -> Bool {
   any block in @acknowledged + 1..@sent + 1 { has_number(block, number) }
+}
+
+// A burst and its first resend have gone out with no progress, the second under 100 ms ago.
+spec fn Window.has_just_resent_once(self, now: MonotonicTime) -> Bool {
+  @attempts == 2 and now - @pace.sent_at < 100ms
 }
 
 spec fn has_number(block: Int, number: u16) -> Bool { block % 65_536 == number }

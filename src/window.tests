@@ -115,12 +115,12 @@ test "a device that keeps needing a resend to prompt it goes back to a second, e
     elapsed += 10s
     _ = window.send_at(elapsed)
     for _ in 0..resends {
-      elapsed += window.timeout
+      elapsed += window.pace.timeout
       expect window.send_at(elapsed) is not none
     }
 
     window.acknowledge(u16(3 * round + 3), at(elapsed))
-    timeouts.push(window.timeout)
+    timeouts.push(window.pace.timeout)
   }
 
   expect timeouts == [2s, 1s, 1s, 2.4s, 1s]
