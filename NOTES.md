@@ -4,7 +4,7 @@
 None.
 
 ## Rules that must always hold
-README.md gives the limits of these rules, which are the only cases where one is known to fail.
+These hold within the limits that README.md lists.
 
 1. A device never gets a mix of two images. Every block, resent or not, comes from the release that
    was current when its transfer began, or with `--boot-gap` when its boot did. A rollback reaches a
@@ -40,6 +40,8 @@ README.md gives the limits of these rules, which are the only cases where one is
 - SIGTERM or SIGINT stops the server at once, and running transfers have to start over.
 
 ### Acknowledgments
+- After progress, the timeout is twice the time that the device has just needed, within the bounds
+  that README.md gives. It goes back to a second for a quick device that keeps losing its window's end.
 - An acknowledgment from the middle of a window is answered once 20 ms pass without a later one. A
   device that has paused between acknowledgments gets twice its longest pause, and one that stops
   short twice running gets twice the time that it took to answer. Neither gets more than a timeout.
@@ -57,8 +59,8 @@ README.md gives the limits of these rules, which are the only cases where one is
 - A port's latest request is ignored if it's repeated before any acknowledgment. After one, or once a
   later request has begun a new boot, it starts a new transfer.
 - Any other request abandons its port's earlier transfers, even an upload or one that gets no answer
-  from a full server. An abandoned transfer doesn't even send its first block. It uses up its attempts
-  in silence, and goes on if the device acknowledges more of it meanwhile.
+  from a full server. An abandoned transfer doesn't even send its first block, but uses up its
+  attempts in silence.
 - If a port asks for a different file than it's being sent, or for the same name after a promotion,
   the new transfer waits for the old one. That one is dropped as soon as it waits in vain for an
   acknowledgment. So a device that wants two files at once has to use two ports.
@@ -71,8 +73,9 @@ README.md gives the limits of these rules, which are the only cases where one is
 
 ### Links
 - A link counts toward the 8 each time that a name passes through it.
-- A link's target needn't be UTF-8, and inside the release it may have doubled slashes. One that goes
-  on past a file or a missing name, even by `..` or a last slash, leads to nothing.
+- Changing or removing a link has no effect on a running transfer.
+- A link's target needn't be UTF-8, and inside the release it may have `.`, `..` and doubled slashes.
+  One that goes on past a file or a missing name, even by `..` or a last slash, leads to nothing.
 - A target may leave its release only to come straight back, through the folders above it, or by an
   absolute `--root` spelled just as that was given. The first needs /proc on Linux.
 - A name gets error 2 if its links lead out of the release in any other way, whether to a file, a

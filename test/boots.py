@@ -4,7 +4,6 @@ import concurrent.futures
 import contextlib
 import itertools
 import os
-import pathlib
 import shutil
 import socket
 import subprocess
@@ -157,9 +156,7 @@ def check_status_address(port):
 
 def start_recipe(port):
     """Starts README.md's own recipe for removing v1, and returns once that has promoted v2."""
-    readme = (pathlib.Path(__file__).parent.parent / "README.md").read_text()
-    [recipe] = [block for block in readme.split("\n\n") if "until boots=" in block]
-    recipe = recipe.replace("/tmp/boot", "boot").replace("tmp/main", '"$PROGRAM"').replace("6970", str(port))
+    recipe = devices.commands_in_readme("until boots=").replace("6970", str(port))
     shell = subprocess.Popen(["sh", "-c", recipe], stdout=subprocess.PIPE, text=True)
     assert shell.stdout.readline() == "promoted v2\n"
     return shell

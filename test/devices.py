@@ -3,6 +3,7 @@ import contextlib
 import ipaddress
 import os
 import pathlib
+import re
 import resource
 import socket
 import struct
@@ -24,6 +25,13 @@ def try_to_promote(release):
 def promote(release):
     done = try_to_promote(release)
     assert done.returncode == 0, done
+
+
+def commands_in_readme(words):
+    """Returns the block of README.md that has these words, with this script's root and program."""
+    readme = (pathlib.Path(__file__).parent.parent / "README.md").read_text()
+    [block] = [block for block in re.findall(r"(?:^    .*\n+)+", readme, re.MULTILINE) if words in block]
+    return block.replace("/tmp/boot", "boot").replace("tmp/main", '"$PROGRAM"')
 
 
 @contextlib.contextmanager
