@@ -1,4 +1,4 @@
-// These tests run the real main on releases that have symbolic links.
+// A name that meets a symbolic link is served as the file that it leads to, inside its release.
 import file_details
 import io
 import system

@@ -1,4 +1,4 @@
-// These tests run the promote command on releases that may be unfinished, beside a real server.
+// A release isn't promoted while it's empty or being written, or unless it matches its list.
 import codec
 import file_details
 import io
